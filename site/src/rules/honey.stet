@@ -1,0 +1,71 @@
+// The honey in the combs. A cell gives up its one drop when the spin presses on it hard enough.
+import random
+import ./comb { Comb }
+import ./crank { Drum }
+import ./flight { Flight, Spot, is_continued }
+import ./plane { Place, Vector }
+
+// The radius is a whole number, so that the rule for emptying is exact. The grip is the weight
+// that the cell's honey can bear, in units a second squared.
+pub data Cell { radius: Int, angle: F64, grip: Int }
+
+pub fn Cell.place(self) -> Place { Place { radius: F64(@radius), angle: @angle } }
+
+// Weight is spin squared times distance. The spin is in thousandths, so its square is in
+// millionths.
+pub fn Cell.gives_way(self, spin: Int) -> Bool { spin * spin * @radius >= @grip * 1_000_000 }
+
+// A cell's grip doesn't depend on where it is, so the outer cells tend to empty first.
+pub fn fill(combs: [Comb], weakest: Int, strongest: Int) -> List<Cell> {
+  var grips = random.new(7)
+  combs.flat_map(comb => comb.cell_places()).map(place => Cell {
+    radius: place.radius.round().to_int_clamped(),
+    angle: place.angle,
+    grip: weakest + grips.below(strongest - weakest + 1),
+  })
+}
+
+// A cell's honey once it's loose: the tick when it left, and its flight at that tick.
+pub data Drop { tick: Size, flight: Flight }
+
+pub fn Drop.spot_at(self, tick: Int) -> Spot {
+  claim is_continued(@flight, Flight { at: result, stride: @flight.stride }, tick - @tick)
+
+  @flight.after(tick - @tick).at
+}
+
+// When the drop hits a wall of that radius, in ticks. It leaves along a tangent, so its path, its
+// first radius and its last radius make a right triangle.
+pub fn Drop.splash_time(self, wall: F64) -> F64 {
+  distance = (wall.powi(2) - @flight.at.vector().length().powi(2)).sqrt()
+  F64(@tick) + distance / @flight.stride.vector().length()
+}
+
+// Takes each cell's drop, or none if it's still full, and lets loose any that this spin can.
+pub fn shake(cells: [Cell], edit drops: List<Drop?>, drum: Drum) {
+  require drops.size == cells.size
+
+  claim drops.size == cells.size
+  claim every i in 0..cells.size {
+    if (old drops)[i] is none and cells[i].gives_way(drum.spin) {
+      drops[i] is some(drop) and drop.tick == drum.tick
+    } else {
+      drops[i] == (old drops)[i]
+    }
+  }
+
+  for i, cell in cells {
+    if drops[i] is none and cell.gives_way(drum.spin) {
+      drops[i] = Drop { tick: drum.tick, flight: drum.launch(cell.place(), Vector {}) }
+    }
+  }
+}
+
+// If a cell empties, so does any that's no nearer the axle and grips no harder, at any spin that's
+// as fast in either direction.
+pub proof fn outer_cells_empty_first(inner: Cell, outer: Cell, spin: Int, faster: Int) {
+  require 0 <= inner.radius <= outer.radius, outer.grip <= inner.grip
+  require spin.abs() <= faster.abs()
+
+  claim if inner.gives_way(spin) { outer.gives_way(faster) }
+}
