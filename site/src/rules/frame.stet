@@ -1,0 +1,47 @@
+// One tick of a run: where the drum and the bee are, and what she has gathered.
+import ./bee { Bee, Controls, Heading }
+import ./crank { Drum }
+import ./flight { is_continued }
+import ./level { Level }
+
+const pollen_reach = 44.0
+
+// `pollen` lists the grains that she carries, by their positions in the level's list.
+pub data Frame { drum: Drum, bee: Bee, pollen: List<Int> = [] }
+
+pub fn Frame.first(level: Level) -> Frame { Frame { drum: Drum {}, bee: Bee(level) } }
+
+pub fn Frame.next(self, level: Level, controls: Controls) -> Frame {
+  claim follows(self, result)
+
+  drum = @drum.next(level.crank)
+  bee = @bee.next(level, drum, controls)
+  Frame { drum, bee, pollen: gather(level, bee, copy @pollen) }
+}
+
+// What always holds between one frame and the next.
+pub spec fn follows(before: Frame, after: Frame) -> Bool {
+  after.drum.tick == before.drum.tick + 1
+    and (after.bee.motion != :coasting or is_continued(before.bee.flight, after.bee.flight, 1))
+}
+
+fn gather(level: Level, bee: Bee, take carried: List<Int>) -> List<Int> {
+  for i, grain in level.pollen {
+    is_near = (grain.vector() - bee.place.vector()).length() <= pollen_reach
+    if is_near and not carried.has(i) { carried.push(i) }
+  }
+
+  carried
+}
+
+// The frames of the leap that she's in, or of the one that she'd make by jumping now, if she
+// doesn't flutter. It stops when she lands or reaches the axle, or after `ticks`.
+pub fn Frame.forecast(self, level: Level, heading: Heading, ticks: Int) -> List<Frame> {
+  var frames = List<Frame>()
+  var frame = @next(level, Controls { heading, jumps: true })
+  loop {
+    frames.push(frame)
+    if frames.size >= ticks or frame.bee.is_standing() or frame.bee.is_at_axle() { return frames }
+    frame = frame.next(level, Controls {})
+  }
+}

@@ -1,0 +1,89 @@
+// A run is its own recording. Playing adds a frame to it, and every picture is drawn from it.
+import ./bee { Controls }
+import ./comb { bee_radius }
+import ./flight { is_continued, ticks_per_second }
+import ./frame { Frame, follows }
+import ./honey { Cell, Drop }
+import ./level { Level }
+
+// The beekeeper stops after five minutes, which also keeps a recording to a few megabytes.
+pub const last_tick = 5 * 60 * ticks_per_second
+
+pub type Run {
+  pub readonly level: Level,
+  pub readonly frames: List<Frame>,
+  // Each of the level's cells has its drop here, or none while it's full.
+  pub readonly drops: List<Drop?>,
+}
+  claim 1 <= @frames.size <= last_tick + 1
+  claim every tick in 0..@frames.size { @frames[tick].drum.tick == tick }
+  claim every tick in 1..@frames.size { follows(@frames[tick - 1], @frames[tick]) }
+  claim @drops.size == @level.cells.size
+  claim every i in 0..@drops.size { left_on_time(@level.cells[i], @drops[i], @frames) }
+
+// A cell is full until the first tick whose spin is strong enough, and its drop leaves at that
+// tick.
+spec fn left_on_time(cell: Cell, drop: Drop?, frames: [Frame]) -> Bool {
+  match drop {
+    none => held_until(cell, frames.size, frames)
+    some(loose) => loose.tick < frames.size
+      and held_until(cell, loose.tick, frames)
+      and cell.gives_way(frames[loose.tick].drum.spin)
+  }
+}
+
+spec fn held_until(cell: Cell, end: Int, frames: [Frame]) -> Bool {
+  every tick in 0..min(end, frames.size) { not cell.gives_way(frames[tick].drum.spin) }
+}
+
+pub fn Run.new(level: Level) -> Run {
+  first = Frame.first(level)
+  var drops: List<Drop?> = List.filled(level.cells.size, none)
+  honey.shake(level.cells, edit drops, first.drum)
+  Run { level, frames: [first], drops }
+}
+
+pub fn Run.now(self) -> read Frame { @frames[@frames.size - 1] }
+
+pub fn Run.ticks(self) -> Int { @frames.size - 1 }
+
+pub fn Run.is_won(self) -> Bool { @now().bee.is_at_axle() }
+
+pub fn Run.is_over(self) -> Bool { @is_won() or @ticks() == last_tick }
+
+pub fn Run.has_fluttered(self) -> Bool { @frames.any(frame => frame.bee.motion == :fluttering) }
+
+// Plays one more tick, unless the run is over.
+pub fn Run.advance(edit self, controls: Controls) {
+  // What has been recorded never changes, and honey that's loose stays on its one flight.
+  claim @frames.size == old @frames.size + (if old @is_over() { 0 } else { 1 })
+  claim every tick in 0..old @frames.size { identical(@frames[tick], (old @frames)[tick]) }
+  claim every i in 0..@drops.size { (old @drops)[i] is none or @drops[i] == (old @drops)[i] }
+  claim identical(@level, old @level)
+
+  if @is_over() { return }
+  var frame = @now().next(@level, controls)
+  if @drops.any(drop => drop is some(loose) and splatters(loose, frame)) {
+    frame.bee = frame.bee.gummed()
+  }
+
+  honey.shake(@level.cells, edit @drops, frame.drum)
+  @frames.push(frame)
+}
+
+// A drop that brushes her leaves honey on her wings, but neither of them is knocked off course.
+// Once a drop is past the wall, it's out of her reach.
+fn splatters(drop: Drop, frame: Frame) -> Bool {
+  gap = drop.spot_at(frame.drum.tick).vector() - frame.bee.flight.at.vector()
+  gap.length() < bee_radius
+}
+
+// However long she coasts, she stays on the line that she set out on, at the same speed.
+pub proof fn coasting_is_straight(run: Run, from: Int, to: Int) {
+  require 0 <= from <= to < run.frames.size
+  require every tick in from + 1..=to { run.frames[tick].bee.motion == :coasting }
+
+  claim is_continued(run.frames[from].bee.flight, run.frames[to].bee.flight, to - from)
+
+  if to > from { coasting_is_straight(run, from, to - 1) }
+}

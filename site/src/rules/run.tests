@@ -1,0 +1,75 @@
+import ./bee { Heading, grooming_ticks }
+import ./comb { Comb, ring }
+import ./crank { Crank }
+import ./plane { Place }
+
+const brisk = Crank { first_spin: 1000, top_spin: 1200, stroke_seconds: 4 }
+
+fn busy_drum() -> Level {
+  combs =
+    ring(690.0, 5, 36.0, 0.0) + ring(560.0, 4, 30.0, 40.0) + ring(700.0, 2, 5.0, 30.0, rows: 4)
+  Level { wall: 800.0, crank: brisk, combs, cells: honey.fill(combs, 500, 900) }
+}
+
+fn Run.hold(edit self, controls: Controls, ticks: Int) {
+  for _ in 0..ticks { @advance(controls) }
+}
+
+type Ticks = Int where 1 <= it <= 60
+
+test "whatever the player does, the bee is never inside a comb or the wall" (
+  presses: List<(Controls, Ticks)>,
+) {
+  var run = Run(busy_drum())
+  for (controls, ticks) in presses { run.hold(controls, ticks) }
+  for frame in run.frames {
+    expect run.level.is_open(frame.bee.place)
+    expect not frame.bee.is_standing() or run.level.has_floor(frame.bee.place)
+
+    // Her place on the drum and her spot in the room are the same point.
+    on_drum = frame.bee.place.vector().turned(frame.drum.angle)
+    expect (on_drum - frame.bee.flight.at.vector()).length() < 0.01
+  }
+}
+
+test "the forecast is just what happens, even while the crank reverses" {
+  var run = Run(busy_drum())
+  heading = each(Heading.left, Heading.still, Heading.right)
+  run.hold(Controls { heading }, each(5, 100, 200, 230))
+  forecast = run.now().forecast(run.level, heading, 600)
+  from = run.frames.size
+  run.advance(Controls { heading, jumps: true })
+  while not run.now().bee.is_standing() and not run.is_over() { run.advance(Controls {}) }
+  expect run.frames[from..].map(it => it.bee.place) == forecast.map(it => it.bee.place)
+}
+
+test "a run ends at the axle, and records nothing more" {
+  var run = Run(Level { wall: 400.0, crank: brisk })
+  run.hold(Controls { jumps: true }, 100)
+
+  // She has 312 units to go at 10 a tick, from a drum that has barely begun to turn.
+  expect run.is_won() and run.ticks() == 33 and not run.has_fluttered()
+}
+
+test "a run ends after five minutes" {
+  var run = Run(Level { wall: 800.0, crank: brisk })
+  run.hold(Controls {}, 18_100)
+  expect run.is_over() and not run.is_won() and run.ticks() == 18_000
+}
+
+test "she gathers each grain of pollen once, as she passes it" {
+  pollen = [0.5, 2.5, 0.2].map(angle => Place { radius: 780.0, angle })
+  var run = Run(Level { wall: 800.0, crank: brisk, pollen })
+  run.hold(Controls { heading: :right }, 120)
+  run.hold(Controls { heading: :left }, 120)
+  expect run.now().pollen == [2, 0]
+}
+
+test "a drop that brushes her gums her wings, and one that misses doesn't" {
+  // The cell empties near full spin. Its drop lags about 0.1 radians on the way out to her.
+  (angle, hits) = each((0.1, true), (-0.1, false))
+  cells: List<Cell> = [Cell { radius: 640, angle, grip: 640 }]
+  var run = Run(Level { wall: 800.0, crank: brisk, cells })
+  run.hold(Controls {}, 120)
+  expect run.frames.any(frame => frame.bee.gum == grooming_ticks) == hits
+}
