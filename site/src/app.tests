@@ -1,9 +1,15 @@
 import test_tabs { css, open_tab, wait }
 
-test "the axle is painted in the middle of the drum" with test_tabs {
+test "the bee stands below the middle of the picture, until Space makes her jump" with test_tabs {
   tab = open_tab("/")
-  tab.resize(600, 600)
-  wait(100ms)
-  color = tab.color_at(css("canvas"), 300.0, 300.0)
-  expect color.r > color.g > color.b > 0
+  tab.resize(800, 800)
+  tab.set_frame_rate(20)
+  wait(5s)
+
+  // This is the fur between two of her stripes.
+  standing = tab.color_at(css("canvas"), 395.0, 547.0)
+  expect (standing.r, standing.g, standing.b) == (255, 210, 60)
+  tab.press("space")
+  wait(200ms)
+  expect tab.color_at(css("canvas"), 395.0, 547.0) != standing
 }

@@ -1,0 +1,34 @@
+// The game that's being played: which drum it's in, its run so far, and what the player holds.
+import ./paint/camera { Camera }
+import ./rules/flight { tick_seconds }
+import ./rules/harvests { Harvest }
+import ./rules/pad { Button, Pad }
+import ./rules/run { Run }
+import ./rules/scene { Scene }
+
+pub var harvest = Harvest.clover
+pub var current = Run(Harvest.clover.level())
+pub var buttons = Pad()
+pub var lens = Camera.whole_drum(820.0)
+
+// How much of the next tick has already gone by, from 0 to 1.
+var spare = 0.0
+
+// The picture is up to a tick behind the run, so that it always has two frames to blend.
+pub live time = F64(@current.ticks()) - 1.0 + @spare
+
+pub fn press(source: Str, button: Button) { @buttons.press(source, button) }
+
+pub fn release(source: Str) { @buttons.release(source) }
+
+// The rules move in whole ticks, however fast the screen is.
+pub fn play_for(seconds: F64) {
+  @spare += seconds / tick_seconds
+  while @spare >= 1.0 {
+    @spare -= 1.0
+    controls = @buttons.take_controls(@current.level, @current.now())
+    @current.advance(controls)
+  }
+
+  @lens = @lens.following(Scene { run: @current, time: @time }.bee(:drum), seconds)
+}
