@@ -8,6 +8,7 @@ import ./drum
 import ./honey
 import ./pen { Pen, placed }
 import ./room
+import ./sparks
 
 // A canvas has at most this many pixels to a CSS pixel, since more are slow and hard to see.
 const finest = 2.0
@@ -61,6 +62,8 @@ pub fn paint_world(
     honey.paint_splashes(brush, scene, color, point => (point - middle).length() < sight)
     drum.paint_wall(brush, level.wall)
     drum.paint_axle(brush, scene.time / 60.0)
+    sparks.paint_pollen(brush, scene)
+    sparks.paint_puffs(brush, scene)
   })
 
   honey.paint_drops(brush, scene, viewpoint, color)
