@@ -9,7 +9,7 @@ import ./rules/scene { Scene }
 pub var harvest = Harvest.clover
 pub var current = Run(Harvest.clover.level())
 pub var buttons = Pad()
-pub var lens = Camera.whole_drum(820.0)
+pub var lens = Camera.whole_drum(860.0)
 
 // How much of the next tick has already gone by, from 0 to 1.
 var spare = 0.0

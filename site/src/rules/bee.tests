@@ -99,10 +99,10 @@ test "she bumps her head on a comb that's above her" {
 
 test "she catches a ledge that she only just misses, and bounces off one that's higher" {
   level = drum_with([Comb { top: 900.0, middle: 0.2, half_width: 0.1 }])
-  near = level.contact(Place { radius: 900.0, angle: 0.08 }, Place { radius: 902.0, angle: 0.09 })
+  near = level.contact(Place { radius: 912.0, angle: 0.08 }, Place { radius: 914.0, angle: 0.09 })
   expect near == :floor(Place { radius: 882.0, angle: 0.09 })
-  low = level.contact(Place { radius: 910.0, angle: 0.08 }, Place { radius: 912.0, angle: 0.09 })
-  expect low == :side(Place { radius: 912.0, angle: 0.08 })
+  low = level.contact(Place { radius: 913.0, angle: 0.08 }, Place { radius: 915.0, angle: 0.09 })
+  expect low == :side(Place { radius: 915.0, angle: 0.08 })
 }
 
 test "she falls when she runs off the end of a comb" {

@@ -7,10 +7,10 @@ import ./plane { Place }
 
 pub table Harvest | title: Str       | hint: Str {
   clover          | "Clover"         | "Jumps drift with the spin. The dots show where yours would go."
-  lavender        | "Lavender"       | "Run against the spin and you weigh less, so you jump higher."
   orange          | "Orange blossom" | "This beekeeper keeps reversing, and your jumps bend the other way."
-  heather         | "Heather"        | "The gaps are narrow. Press jump again in the air, and hold it to flutter."
+  lavender        | "Lavender"       | "Run against the spin and you weigh less, so you jump higher."
   buckwheat       | "Buckwheat"      | "These combs stand on end. Land on their tips."
+  heather         | "Heather"        | "The gaps are narrow. Press jump again in the air, and hold it to flutter."
   manuka          | "Manuka"         | "For a moment as the crank reverses, you weigh nothing at all."
 }
 
@@ -23,77 +23,77 @@ pub fn Harvest.level(self) -> Level {
   Level { ..layout, cells: honey.fill(layout.combs, 480, 1080) }
 }
 
+// Each ring is given by its distance from the axle, its number of combs, their width and the angle
+// of one of them. The bee starts at angle 0, with room to jump.
 fn Harvest.layout(self) -> Level {
   match self {
     :clover => Level {
-      wall: 820.0,
-      crank: Crank { first_spin: 1060, top_spin: 1200, stroke_seconds: 12 },
-      combs: ring(712.0, 6, 30.0, 0.0)
-        + ring(596.0, 5, 38.0, 40.0)
-        + ring(470.0, 4, 48.0, 85.0)
-        + ring(335.0, 3, 62.0, 20.0)
-        + ring(200.0, 2, 84.0, 110.0),
-      pollen: [grain(672.0, 66.0), grain(428.0, 170.0), grain(270.0, 260.0)],
-    }
-    :lavender => Level {
-      wall: 1000.0,
-      crank: Crank { first_spin: 1000, top_spin: 1100, stroke_seconds: 14 },
-      combs: ring(830.0, 6, 34.0, 0.0)
-        + ring(640.0, 5, 42.0, 36.0)
-        + ring(430.0, 4, 52.0, 0.0)
-        + ring(210.0, 3, 66.0, 45.0),
-      pollen: [grain(740.0, -35.0), grain(520.0, 45.0), grain(330.0, 170.0)],
+      wall: 860.0,
+      crank: Crank { first_spin: 1020, top_spin: 1130, stroke_seconds: 12 },
+      combs: ring(760.0, 8, 15.0, -22.5)
+        + ring(640.0, 8, 16.0, 0.0)
+        + ring(500.0, 6, 22.0, -22.5)
+        + ring(350.0, 4, 36.0, 22.5)
+        + ring(200.0, 2, 64.0, -22.5),
+      pollen: [grain(700.0, 22.5), grain(440.0, 37.5), grain(290.0, 112.5)],
     }
     :orange => Level {
       wall: 1060.0,
-      crank: Crank { first_spin: 920, top_spin: 1040, stroke_seconds: 5 },
-      combs: spiral(3, 7, 950.0, 118.0, 250.0, 27.0),
-      pollen: [grain(760.0, -20.0), grain(560.0, 130.0), grain(330.0, 60.0)],
+      crank: Crank { first_spin: 900, top_spin: 1000, stroke_seconds: 5 },
+      combs: spiral(),
+      pollen: [grain(780.0, 0.0), grain(535.0, 40.0), grain(312.0, 152.0)],
     }
-    :heather => Level {
-      wall: 1080.0,
-      crank: Crank { first_spin: 900, top_spin: 1010, stroke_seconds: 9 },
-      combs: ring(956.0, 6, 48.0, 0.0)
-        + ring(812.0, 5, 58.0, 28.0)
-        + ring(660.0, 4, 73.0, -20.0)
-        + ring(500.0, 3, 99.0, 30.0)
-        + ring(335.0, 2, 150.0, 0.0)
-        + ring(180.0, 1, 280.0, 90.0),
-      pollen: [grain(780.0, -45.0), grain(470.0, 150.0), grain(300.0, 0.0)],
+    :lavender => Level {
+      wall: 1000.0,
+      crank: Crank { first_spin: 960, top_spin: 1060, stroke_seconds: 14 },
+      combs: ring(850.0, 8, 18.0, -22.5)
+        + ring(680.0, 8, 18.0, 0.0)
+        + ring(490.0, 6, 24.0, -22.5)
+        + ring(300.0, 3, 50.0, 7.5),
+      pollen: [grain(770.0, -67.5), grain(600.0, -89.5), grain(400.0, -142.5)],
     }
     :buckwheat => Level {
       wall: 1160.0,
       crank: Crank { first_spin: 860, top_spin: 960, stroke_seconds: 8 },
-      combs: ring(1063.0, 12, 6.0, 15.0, rows: 4)
-        + ring(940.0, 12, 6.0, 0.0, rows: 5)
-        + ring(800.0, 8, 7.5, 15.0, rows: 6)
-        + ring(650.0, 8, 9.0, 37.5, rows: 6)
-        + ring(490.0, 6, 12.0, 0.0, rows: 6)
-        + ring(320.0, 4, 19.0, 30.0, rows: 5)
-        + ring(150.0, 3, 50.0, 0.0),
-      pollen: [grain(890.0, 30.0), grain(600.0, 82.5), grain(456.0, 120.0)],
+      combs: ring(1063.0, 12, 7.0, 15.0, rows: 4)
+        + ring(945.0, 12, 7.5, 0.0, rows: 5)
+        + ring(810.0, 12, 8.0, 15.0, rows: 5)
+        + ring(665.0, 6, 13.0, 0.0, rows: 6)
+        + ring(505.0, 6, 16.0, 30.0, rows: 6)
+        + ring(335.0, 6, 20.0, 0.0, rows: 5)
+        + ring(170.0, 3, 44.0, 30.0),
+      pollen: [grain(890.0, 30.0), grain(610.0, 60.0), grain(450.0, 90.0)],
+    }
+    :heather => Level {
+      wall: 1080.0,
+      crank: Crank { first_spin: 880, top_spin: 980, stroke_seconds: 9 },
+      combs: ring(955.0, 6, 32.0, -30.0)
+        + ring(800.0, 6, 32.0, 0.0)
+        + ring(625.0, 4, 54.0, -30.0)
+        + ring(435.0, 3, 76.0, 15.0)
+        + ring(235.0, 2, 110.0, -30.0),
+      pollen: [grain(730.0, -120.0), grain(550.0, -165.0), grain(360.0, -210.0)],
     }
     :manuka => Level {
       wall: 1300.0,
       crank: Crank { first_spin: 820, top_spin: 930, stroke_seconds: 6 },
-      combs: ring(1170.0, 12, 13.0, 0.0)
-        + ring(1010.0, 10, 12.0, 18.0)
-        + ring(840.0, 8, 15.0, 0.0)
-        + ring(660.0, 7, 17.0, 25.0)
-        + ring(470.0, 5, 25.0, 0.0)
-        + ring(290.0, 3, 76.0, 60.0)
-        + ring(150.0, 2, 110.0, 0.0),
-      pollen: [grain(930.0, -54.0), grain(570.0, 50.0), grain(360.0, 200.0)],
+      combs: ring(1170.0, 12, 11.0, -15.0)
+        + ring(1010.0, 12, 10.0, 0.0)
+        + ring(840.0, 8, 15.0, -15.0)
+        + ring(660.0, 8, 15.0, 7.5)
+        + ring(470.0, 5, 25.0, -15.0)
+        + ring(280.0, 3, 60.0, 45.0),
+      pollen: [grain(930.0, -60.0), grain(570.0, -82.0), grain(380.0, -159.0)],
     }
   }
 }
 
-// Each step of an arm is the same length, and is `twist` degrees on from the one below it.
-fn spiral(arms: Int, steps: Int, from: F64, rise: F64, length: F64, twist: F64) -> List<Comb> {
+// Five staircases that wind inward. Each step is 200 units long, and 20 degrees on from the last.
+fn spiral() -> List<Comb> {
   var combs = List<Comb>()
-  for step in 0..steps {
-    top = from - rise * F64(step)
-    combs.append(ring(top, arms, (length / top).to_degrees(), twist * F64(step)))
+  for step in 0..7 {
+    top = 960.0 - 122.0 * F64(step)
+    combs.append(ring(top, 5, (200.0 / top).to_degrees(), 20.0 * F64(step - 1)))
   }
 
   combs

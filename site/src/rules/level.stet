@@ -8,7 +8,7 @@ pub const axle_radius = 52.0
 pub const pollen_count = 3
 
 // Her feet are sticky, so she catches a ledge that she misses by no more than this.
-const ledge_reach = 20.0
+const ledge_reach = 30.0
 
 pub data Level {
   wall: F64,
