@@ -2,14 +2,68 @@
 
 @palette { color: #ffc233; gray: warm }
 
+:root {
+  --radius: 12px;
+  --font-heading: "Iowan Old Style", "Palatino Linotype", Georgia, serif;
+  --honey: #ffc62e;
+  --cream: #fff3d6;
+  --faint: #cdb896;
+  --pollen: #ff8ad8;
+  --panel: rgb(22 14 8 / 0.84);
+  --edge: rgb(255 226 160 / 0.2);
+}
+
 body {
   margin: 0;
+  color: var(--cream);
   background: #20140c;
 }
 
-.stage {
-  position: fixed;
-  inset: 0;
-  width: 100%;
-  height: 100%;
+h1,
+h2 {
+  color: var(--cream);
+}
+
+button.primary {
+  color: #2b1a10;
+  background: var(--honey);
+  font-weight: 700;
+}
+
+.panel {
+  border: 1px solid var(--edge);
+  border-radius: var(--radius);
+  background: var(--panel);
+}
+
+.keys {
+  display: flex;
+  flex-wrap: wrap;
+  gap: 0.4rem 1.1rem;
+  margin: 0;
+  padding: 0;
+  list-style: none;
+  color: var(--faint);
+  font-size: 0.9rem;
+}
+
+.keys li {
+  margin: 0;
+}
+
+.keys kbd {
+  margin-right: 2px;
+  padding: 0.1rem 0.45rem;
+  border: 1px solid var(--edge);
+  border-bottom-width: 3px;
+  border-radius: 6px;
+  color: var(--cream);
+  background: #3a2817;
+  font: inherit;
+}
+
+dialog.paused {
+  width: min(24rem, 92vw);
+  border: 1px solid var(--edge);
+  background: #20140c;
 }

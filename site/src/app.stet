@@ -2,5 +2,5 @@ import ./keys
 import ./play { Play }
 
 view Page() {
-  <main on.keydown={keys.key_down(event)} on.keyup={keys.key_up(event)}><Play/></main>
+  <main class="dark" on.keydown={keys.key_down(event)} on.keyup={keys.key_up(event)}><Play/></main>
 }

@@ -6,6 +6,9 @@ import ./rules/pad { Button, Pad }
 import ./rules/run { Run }
 import ./rules/scene { Scene }
 
+pub type Screen = playing | paused
+
+pub var screen = Screen.playing
 pub var harvest = Harvest.clover
 pub var current = Run(Harvest.clover.level())
 pub var buttons = Pad()
@@ -17,14 +20,40 @@ var spare = 0.0
 // The picture is up to a tick behind the run, so that it always has two frames to blend.
 pub live time = F64(@current.ticks()) - 1.0 + @spare
 
+pub fn start(chosen: Harvest) {
+  @harvest = chosen
+  @current = Run(chosen.level())
+  @lens = Camera.whole_drum(@current.level.wall)
+  @spare = 0.0
+  show(:playing)
+}
+
+// A key that's let go on another screen may never be reported, so this lets go of them all.
+pub fn show(next: Screen) {
+  @screen = next
+  @buttons = Pad()
+}
+
+pub fn pause() {
+  if @screen == :playing and not @current.is_over() { show(:paused) }
+}
+
+task pause_when_left {
+  loop {
+    await Window.wait_for(["blur", "visibilitychange"])
+    pause()
+  }
+}
+
 pub fn press(source: Str, button: Button) { @buttons.press(source, button) }
 
 pub fn release(source: Str) { @buttons.release(source) }
 
 // The rules move in whole ticks, however fast the screen is.
 pub fn play_for(seconds: F64) {
+  if @screen != :playing { return }
   @spare += seconds / tick_seconds
-  while @spare >= 1.0 {
+  while @spare >= 1.0 and not @current.is_over() {
     @spare -= 1.0
     controls = @buttons.take_controls(@current.level, @current.now())
     @current.advance(controls)

@@ -1,4 +1,4 @@
-// The keyboard. Keys go by their position, so that W, A and D suit any layout.
+// The keyboard. The bee's keys go by their position, so that W, A and D suit any layout.
 import ./game
 import ./rules/pad { Button }
 
@@ -10,10 +10,38 @@ table button_for(code: Str) -> Button? {
 }
 
 pub fn key_down(event: KeyEvent) {
-  if event.ctrl or event.meta or event.alt { return }
-  button = button_for(event.code) else return
-  event.prevent_default()
-  game.press(event.code, button)
+  if game.screen != :playing or event.ctrl or event.meta or event.alt { return }
+  if button_for(event.code) is some(button) {
+    event.prevent_default()
+
+    // A key that was held through a pause may run again, but only a fresh press jumps.
+    if not event.repeat or button != :jump { game.press(event.code, button) }
+  } else if not event.repeat {
+    run_shortcut(event)
+  }
 }
 
-pub fn key_up(event: KeyEvent) { game.release(event.code) }
+fn run_shortcut(event: KeyEvent) {
+  match event.key {
+    "Escape" => game.pause()
+    "r" | "R" => game.start(game.harvest)
+    else => return
+  }
+
+  event.prevent_default()
+}
+
+pub fn key_up(event: KeyEvent) {
+  // Some browsers click the focused button when Space comes up, even if its press was prevented.
+  if game.screen == :playing and event.code == "Space" { event.prevent_default() }
+  game.release(event.code)
+}
+
+pub view KeyList() {
+  <ul class="keys">
+    <li><kbd>"←"</kbd><kbd>"→"</kbd>" run"</li>
+    <li><kbd>"Space"</kbd>" jump"</li>
+    <li><kbd>"Space"</kbd>" again, held, to flutter"</li>
+    <li><kbd>"R"</kbd>" start over"</li>
+  </ul>
+}

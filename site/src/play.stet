@@ -1,37 +1,84 @@
 // The screen on which the game is played.
 import browser
+import icons { Icon }
+import widgets/dialog
 import ./frames { each_frame }
 import ./game
+import ./gauges { Gauges, Spin }
+import ./keys { KeyList }
 import ./paint/bee { paint_bee }
+import ./paint/camera { Camera }
 import ./paint/guide
+import ./paint/map { paint_map }
 import ./paint/picture
 import ./rules/scene { Scene }
 
 // The dots look this far ahead, which is longer than any ordinary jump.
 const forecast_ticks = 150
 
-fn paint(canvas: HTMLCanvasElement) {
+fn paint_stage(canvas: HTMLCanvasElement) {
   brush = picture.aim(canvas, game.lens) else return
   scene = Scene { run: game.current, time: game.time }
   picture.paint_world(brush, game.lens, scene, :drum, game.harvest)
-  now = game.current.now()
-  guide.paint_forecast(
-    brush,
-    now,
-    now.forecast(scene.run.level, game.buttons.heading(), forecast_ticks),
-  )
+  if not game.current.is_over() {
+    now = game.current.now()
+    forecast = now.forecast(scene.run.level, game.buttons.heading(), forecast_ticks)
+    guide.paint_forecast(brush, now, forecast)
+  }
+
   guide.paint_wake(brush, scene)
   paint_bee(brush, scene, :drum, 1.1)
 }
 
+fn paint_corner_map(canvas: HTMLCanvasElement) {
+  overview = Camera { ..Camera.whole_drum(game.current.level.wall), down: game.lens.down }
+  brush = picture.aim(canvas, overview) else return
+  paint_map(brush, Scene { run: game.current, time: game.time })
+}
+
 pub view Play() {
-  <canvas
-    class="stage"
-    role="img"
-    aria-label="The bee in the drum"
-    on.mount={await each_frame(seconds => {
-      game.play_for(seconds)
-      paint(element)
-    })}
-  ></canvas>
+  // The advice shows for as long as she's near the wall, where it covers nothing.
+  live is_near_wall = game.lens.distance > game.current.level.wall - 260.0
+
+  <section class="play" aria-label={game.harvest.title}>
+    <canvas
+      class="stage"
+      role="img"
+      aria-label="The bee in the drum"
+      on.mount={await each_frame(seconds => {
+        game.play_for(seconds)
+        paint_stage(element)
+      })}
+    ></canvas>
+    <Gauges/>
+    <Spin/>
+    <nav class="tools" aria-label="Game">
+      <button class="icon" aria-label="Pause" on.click={game.pause()}>
+        <Icon name={icons.pause}/>
+      </button>
+    </nav>
+    <canvas
+      class="map"
+      role="img"
+      aria-label="A map of the drum"
+      on.mount={await each_frame(_ => paint_corner_map(element))}
+    ></canvas>
+    <aside class="advice" class.hidden={not @is_near_wall}>
+      <p><strong>"{game.harvest.title}. "</strong>{game.harvest.hint}</p>
+      <KeyList/>
+    </aside>
+    if game.screen == :paused { <Paused/> }
+  </section>
+}
+
+view Paused() {
+  <dialog.Dialog class="paused" aria-label="Paused" on.close={game.show(:playing)}>
+    <h2>"Paused"</h2>
+    <p>{game.harvest.hint}</p>
+    <KeyList/>
+    <div class="stack">
+      <button class="primary" autofocus on.click={game.show(:playing)}>"Carry on"</button>
+      <button on.click={game.start(game.harvest)}>"Start over"</button>
+    </div>
+  </dialog.Dialog>
 }

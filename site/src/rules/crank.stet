@@ -41,7 +41,10 @@ pub fn Drum.next(self, crank: Crank) -> Drum {
 }
 
 // How hard the spin presses outward at some distance from the axle, in units a second squared.
-pub fn Drum.weight_at(self, radius: F64) -> F64 { @radians_a_second().powi(2) * radius }
+// Running at some pace to the right adds to a counterclockwise spin.
+pub fn Drum.weight_at(self, radius: F64, pace: F64 = 0.0) -> F64 {
+  if radius == 0.0 { 0.0 } else { (@radians_a_second() * radius + pace).powi(2) / radius }
+}
 
 // Where a spot in the room is on the drum.
 pub fn Drum.place_of(self, spot: Spot) -> Place {

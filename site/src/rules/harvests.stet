@@ -31,11 +31,11 @@ fn Harvest.layout(self) -> Level {
       wall: 860.0,
       crank: Crank { first_spin: 1020, top_spin: 1130, stroke_seconds: 12 },
       combs: ring(760.0, 8, 15.0, -22.5)
-        + ring(640.0, 8, 16.0, 0.0)
-        + ring(500.0, 6, 22.0, -22.5)
-        + ring(350.0, 4, 36.0, 22.5)
-        + ring(200.0, 2, 64.0, -22.5),
-      pollen: [grain(700.0, 22.5), grain(440.0, 37.5), grain(290.0, 112.5)],
+        + ring(614.0, 8, 16.0, 0.0)
+        + ring(474.0, 6, 22.0, -22.5)
+        + ring(330.0, 4, 36.0, 22.5)
+        + ring(190.0, 2, 64.0, -22.5),
+      pollen: [grain(700.0, 22.5), grain(416.0, 37.5), grain(272.0, 112.5)],
     }
     :orange => Level {
       wall: 1060.0,
