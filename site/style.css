@@ -13,7 +13,8 @@
   --edge: rgb(255 226 160 / 0.2);
 }
 
-body {
+body,
+main.dark {
   margin: 0;
   color: var(--cream);
   background: #20140c;

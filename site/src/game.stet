@@ -6,7 +6,10 @@ import ./rules/pad { Button, Pad }
 import ./rules/run { Run }
 import ./rules/scene { Scene }
 
-pub type Screen = playing | paused
+// The game stays on the screen for this many ticks after it's over, and then the replay begins.
+const curtain_ticks = 80.0
+
+pub type Screen = playing | paused | replay
 
 pub var screen = Screen.playing
 pub var harvest = Harvest.clover
@@ -14,7 +17,8 @@ pub var current = Run(Harvest.clover.level())
 pub var buttons = Pad()
 pub var lens = Camera.whole_drum(860.0)
 
-// How much of the next tick has already gone by, from 0 to 1.
+// How much of the next tick has already gone by, from 0 to 1. Once the run is over, it goes on
+// counting.
 var spare = 0.0
 
 // The picture is up to a tick behind the run, so that it always has two frames to blend.
@@ -60,4 +64,5 @@ pub fn play_for(seconds: F64) {
   }
 
   @lens = @lens.following(Scene { run: @current, time: @time }.bee(:drum), seconds)
+  if @spare > curtain_ticks { show(:replay) }
 }

@@ -1,5 +1,5 @@
 // What the page tests share.
-import test_tabs { BrowserTab, css, open_tab }
+import test_tabs { BrowserTab, css, open_tab, wait }
 
 // A small window is quicker to paint, and ten frames a second is the slowest rate at which the game
 // still keeps time.
@@ -23,4 +23,17 @@ pub fn seconds_played(tab: BrowserTab) -> F64 {
   (minutes, some(seconds)) = time.cut(':') else panic("the time has no colon")
   60.0 * (minutes.to_float() else panic("bad minutes"))
     + (seconds.to_float() else panic("bad seconds"))
+}
+
+// Holding left and jumping twice a second happens to get through the first drum.
+pub fn win_clover(tab: BrowserTab) {
+  tab.key_down("left")
+  wait(200ms)
+  for _ in 0..11 {
+    tab.press("space")
+    wait(500ms)
+  }
+
+  tab.key_up("left")
+  wait(1500ms)
 }

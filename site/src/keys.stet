@@ -25,6 +25,7 @@ fn run_shortcut(event: KeyEvent) {
   match event.key {
     "Escape" => game.pause()
     "r" | "R" => game.start(game.harvest)
+    "v" | "V" => game.show(:replay)
     else => return
   }
 
@@ -42,6 +43,7 @@ pub view KeyList() {
     <li><kbd>"←"</kbd><kbd>"→"</kbd>" run"</li>
     <li><kbd>"Space"</kbd>" jump"</li>
     <li><kbd>"Space"</kbd>" again, held, to flutter"</li>
+    <li><kbd>"V"</kbd>" replay"</li>
     <li><kbd>"R"</kbd>" start over"</li>
   </ul>
 }

@@ -19,7 +19,7 @@ const forecast_ticks = 150
 fn paint_stage(canvas: HTMLCanvasElement) {
   brush = picture.aim(canvas, game.lens) else return
   scene = Scene { run: game.current, time: game.time }
-  picture.paint_world(brush, game.lens, scene, :drum, game.harvest)
+  picture.paint_close_up(brush, game.lens, scene, game.harvest)
   if not game.current.is_over() {
     now = game.current.now()
     forecast = now.forecast(scene.run.level, game.buttons.heading(), forecast_ticks)
@@ -27,7 +27,10 @@ fn paint_stage(canvas: HTMLCanvasElement) {
   }
 
   guide.paint_wake(brush, scene)
-  paint_bee(brush, scene, :drum, 1.1)
+
+  // At the axle she climbs out of the drum, toward the screen.
+  climb = if game.current.is_won() { max(game.time - F64(game.current.ticks()), 0.0) } else { 0.0 }
+  paint_bee(brush, scene, :drum, 1.1 + (climb / 40.0).powi(2))
 }
 
 fn paint_corner_map(canvas: HTMLCanvasElement) {
@@ -53,6 +56,14 @@ pub view Play() {
     <Gauges/>
     <Spin/>
     <nav class="tools" aria-label="Game">
+      <button
+        class="icon"
+        aria-label="Replay"
+        title="Replay from above"
+        on.click={game.show(:replay)}
+      >
+        <Icon name={icons.eye}/>
+      </button>
       <button class="icon" aria-label="Pause" on.click={game.pause()}>
         <Icon name={icons.pause}/>
       </button>
@@ -78,6 +89,7 @@ view Paused() {
     <KeyList/>
     <div class="stack">
       <button class="primary" autofocus on.click={game.show(:playing)}>"Carry on"</button>
+      <button on.click={game.show(:replay)}>"Replay from above"</button>
       <button on.click={game.start(game.harvest)}>"Start over"</button>
     </div>
   </dialog.Dialog>

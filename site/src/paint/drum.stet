@@ -51,8 +51,8 @@ pub fn paint_frame(brush: Pen, comb: Comb) {
 }
 
 // The axle is the way out, so it shines.
-pub fn paint_axle(brush: Pen, seconds: F64) {
-  reach = axle_radius * (2.7 + 0.2 * (seconds * 2.5).sin())
+pub fn paint_axle(brush: Pen, time: F64) {
+  reach = axle_radius * (2.7 + 0.2 * (time / 24.0).sin())
   halo = brush.create_radial_gradient(0, 0, axle_radius, 0, 0, reach)
   halo.add_color_stop(0, "rgb(255 246 200 / 0.6)")
   halo.add_color_stop(1, "rgb(255 246 200 / 0)")

@@ -8,7 +8,7 @@ import ../rules/plane { Vector }
 import ../rules/scene { Scene, Viewpoint }
 import ./pen { Pen, circle, fill, line, stroke }
 
-pub table honey_color(harvest: Harvest) -> Literal {
+table honey_color(harvest: Harvest) -> Literal {
   :clover    => "#ffc62e"
   :lavender  => "#ffd766"
   :orange    => "#ff9f1c"
@@ -20,14 +20,11 @@ pub table honey_color(harvest: Harvest) -> Literal {
 const empty_color = "#4a2e12"
 const shine = "rgb(255 250 220 / 0.7)"
 
-// A flying drop has a tail that shows where it was over this many ticks.
-const tail_ticks = 9
-
 const corners: List<Vector> =
   List.filled_by(6, i => Vector { y: cell_radius - 1.6 }.turned(tau * F64(i) / 6.0))
 
 // Paints the cells for which `is_in_view` is true. The pen is in the drum's frame.
-pub fn paint_cells(brush: Pen, scene: Scene, color: Str, is_in_view: fn(Vector) -> Bool) {
+pub fn paint_cells(brush: Pen, scene: Scene, harvest: Harvest, is_in_view: fn(Vector) -> Bool) {
   var full = List<Vector>(), empty = List<Vector>()
   for i, cell in scene.run.level.cells {
     middle = cell.place().vector()
@@ -36,7 +33,7 @@ pub fn paint_cells(brush: Pen, scene: Scene, color: Str, is_in_view: fn(Vector) 
   }
 
   fill_hexagons(brush, empty, empty_color)
-  fill_hexagons(brush, full, color)
+  fill_hexagons(brush, full, honey_color(harvest))
   brush.begin_path()
   for middle in full {
     circle(brush, middle + oriented(Vector { x: -3.0, y: -4.0 }, middle), 2.2)
@@ -63,7 +60,7 @@ fn oriented(offset: Vector, at: Vector) -> Vector {
 
 // Each splash slumps into a low mound. The pen is in the drum's frame, and the wall is painted
 // afterward, over the mounds' outer halves.
-pub fn paint_splashes(brush: Pen, scene: Scene, color: Str, is_in_view: fn(Vector) -> Bool) {
+pub fn paint_splashes(brush: Pen, scene: Scene, harvest: Harvest, is_in_view: fn(Vector) -> Bool) {
   brush.begin_path()
   for i in 0..scene.run.drops.size {
     :splashed(drop) = scene.honey(i) else continue
@@ -76,12 +73,19 @@ pub fn paint_splashes(brush: Pen, scene: Scene, color: Str, is_in_view: fn(Vecto
     brush.ellipse(middle.x, middle.y, width, height, -middle.angle(), 0, tau)
   }
 
-  fill(brush, color)
+  fill(brush, honey_color(harvest))
 }
 
-// The pen is in the viewpoint's frame, so the tails are curved on the drum and straight in the
-// room.
-pub fn paint_drops(brush: Pen, scene: Scene, viewpoint: Viewpoint, color: Str) {
+// A drop's tail shows where it was over some ticks. The pen is in the viewpoint's frame, so the
+// tails are curved on the drum and straight in the room.
+pub fn paint_drops(
+  brush: Pen,
+  scene: Scene,
+  viewpoint: Viewpoint,
+  harvest: Harvest,
+  tail_ticks: Int,
+) {
+  color = honey_color(harvest)
   var tails = List<List<Vector>>()
   for i in 0..scene.run.drops.size {
     :flying(drop) = scene.honey(i) else continue

@@ -1,20 +1,23 @@
 // Paints a whole scene on a canvas, from the floor up.
 import browser
 import ../rules/harvests { Harvest }
+import ../rules/leaps { Span }
 import ../rules/plane { Vector }
 import ../rules/scene { Scene, Viewpoint }
+import ./bee { paint_bee }
 import ./camera { Camera }
 import ./drum
 import ./honey
-import ./pen { Pen, placed }
+import ./pen { Pen, fill_circle, placed }
 import ./room
 import ./sparks
+import ./trails { paint_trails }
 
 // A canvas has at most this many pixels to a CSS pixel, since more are slow and hard to see.
 const finest = 2.0
 
-// Gives a canvas as many pixels as it has on the screen, and returns a pen that's at its middle
-// and that measures in the camera's units.
+// Gives a canvas as many pixels as it has on the screen, and returns a pen whose origin is at the
+// axle and that measures in the drum's units.
 pub fn aim(canvas: HTMLCanvasElement, camera: Camera) -> Pen? {
   density = min(window.device_pixel_ratio, finest)
   width = (F64(canvas.client_width) * density).to_int_clamped(1, 8192)
@@ -34,38 +37,67 @@ pub fn aim(canvas: HTMLCanvasElement, camera: Camera) -> Pen? {
   brush
 }
 
-pub fn paint_world(
-  brush: Pen,
-  camera: Camera,
+// Everything in the game's picture but the bee and her guide.
+pub fn paint_close_up(brush: Pen, camera: Camera, scene: Scene, harvest: Harvest) {
+  size = Vector { x: F64(brush.canvas.width), y: F64(brush.canvas.height) }
+  sight = size.length() / 2.0 / camera.zoom(size) + 40.0
+  middle = camera.middle()
+  paint_extractor(brush, scene, :drum, harvest, point => (point - middle).length() < sight)
+  paint_lights(brush, scene, :drum)
+  honey.paint_drops(brush, scene, :drum, harvest, 9)
+}
+
+// The whole drum, with the bee's leaps drawn over it. The combs are dimmed so that those stand out.
+pub fn paint_overview(
+  canvas: HTMLCanvasElement,
   scene: Scene,
+  leaps: [Span],
   viewpoint: Viewpoint,
   harvest: Harvest,
 ) {
+  wall = scene.run.level.wall
+  brush = aim(canvas, Camera.whole_drum(wall)) else return
+  paint_extractor(brush, scene, viewpoint, harvest, _ => true)
+  fill_circle(brush, Vector {}, wall, "rgb(20 12 8 / 0.3)")
+  paint_lights(brush, scene, viewpoint)
+  honey.paint_drops(brush, scene, viewpoint, harvest, 24)
+  paint_trails(brush, scene, leaps, viewpoint)
+  paint_bee(brush, scene, viewpoint, wall / 480.0)
+}
+
+// `is_in_view` is asked about points on the drum, so that those out of sight can be skipped.
+fn paint_extractor(
+  brush: Pen,
+  scene: Scene,
+  viewpoint: Viewpoint,
+  harvest: Harvest,
+  is_in_view: fn(Vector) -> Bool,
+) {
   level = scene.run.level
-  color = honey.honey_color(harvest)
-
-  // The viewpoint decides which of the two stays still, and nothing else.
-  (room_turn, drum_turn) = match viewpoint {
-    :drum => (-scene.drum_angle(), 0.0)
-    :room => (0.0, scene.drum_angle())
-  }
-
-  size = Vector { x: F64(brush.canvas.width), y: F64(brush.canvas.height) }
-  sight = size.length() / 2.0 / camera.zoom(size) + 40.0
-  middle = camera.middle().turned(-drum_turn)
-
-  placed(brush, Vector {}, room_turn, () => room.paint_floor(brush, level.wall))
-  placed(brush, Vector {}, drum_turn, () => {
+  in_room(brush, scene, viewpoint, () => room.paint_floor(brush, level.wall))
+  on_drum(brush, scene, viewpoint, () => {
     drum.paint_basin(brush, level.wall)
     for comb in level.combs { drum.paint_frame(brush, comb) }
-    honey.paint_cells(brush, scene, color, point => (point - middle).length() < sight)
-    honey.paint_splashes(brush, scene, color, point => (point - middle).length() < sight)
+    honey.paint_cells(brush, scene, harvest, is_in_view)
+    honey.paint_splashes(brush, scene, harvest, is_in_view)
     drum.paint_wall(brush, level.wall)
-    drum.paint_axle(brush, scene.time / 60.0)
+  })
+}
+
+fn paint_lights(brush: Pen, scene: Scene, viewpoint: Viewpoint) {
+  in_room(brush, scene, viewpoint, () => room.paint_sunlight(brush, scene.run.level.wall))
+  on_drum(brush, scene, viewpoint, () => {
+    drum.paint_axle(brush, scene.time)
     sparks.paint_pollen(brush, scene)
     sparks.paint_puffs(brush, scene)
   })
+}
 
-  honey.paint_drops(brush, scene, viewpoint, color)
-  placed(brush, Vector {}, room_turn, () => room.paint_sunlight(brush, level.wall))
+// The viewpoint decides whether it's the drum or the room that turns, and nothing else.
+fn on_drum(brush: Pen, scene: Scene, viewpoint: Viewpoint, paint: fn()) {
+  placed(brush, Vector {}, if viewpoint == :room { scene.drum_angle() } else { 0.0 }, paint)
+}
+
+fn in_room(brush: Pen, scene: Scene, viewpoint: Viewpoint, paint: fn()) {
+  placed(brush, Vector {}, if viewpoint == :drum { -scene.drum_angle() } else { 0.0 }, paint)
 }

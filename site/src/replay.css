@@ -1,0 +1,109 @@
+/* Each picture is as large as it can be while the controls stay on the screen. */
+.views {
+  display: grid;
+  grid-template-columns: repeat(2, minmax(0, max(100dvh - 15.5rem, 13rem)));
+  justify-content: center;
+  gap: 0.5rem 2.5rem;
+}
+
+figure {
+  margin: 0;
+}
+
+canvas {
+  display: block;
+  width: 100%;
+  aspect-ratio: 1;
+  border-radius: 50%;
+}
+
+figcaption {
+  padding-top: 0.3rem;
+  text-align: center;
+}
+
+h2,
+p {
+  margin: 0;
+}
+
+h2 {
+  font-size: 1.3rem;
+}
+
+p {
+  color: var(--faint);
+}
+
+strong {
+  color: var(--cream);
+}
+
+.transport {
+  display: flex;
+  flex-wrap: wrap;
+  align-items: center;
+  justify-content: space-between;
+  gap: 0.4rem 1rem;
+  padding: 0.5rem 0.8rem;
+}
+
+.buttons {
+  display: flex;
+  gap: 4px;
+}
+
+.timeline {
+  flex: 1;
+}
+
+.timeline input {
+  display: block;
+  width: 100%;
+  min-height: 0;
+  margin: 0;
+}
+
+/* The margin is half of the slider's thumb, so that the marks line up with it. */
+.marks {
+  position: relative;
+  height: 6px;
+  margin: 0 8px 3px;
+}
+
+.marks span {
+  position: absolute;
+  min-width: 2px;
+  height: 100%;
+  border-radius: 3px;
+}
+
+#moment {
+  color: var(--faint);
+  font-variant-numeric: tabular-nums;
+}
+
+@media (orientation: portrait) and (width < 760px) {
+  .views {
+    grid-template-columns: minmax(0, max(50dvh - 11.5rem, 14rem));
+  }
+
+  figcaption {
+    margin-inline: -2rem;
+    font-size: 0.85rem;
+  }
+
+  h2 {
+    font-size: 1.05rem;
+  }
+
+  .transport {
+    column-gap: 0.3rem;
+    font-size: 0.8rem;
+  }
+
+  .timeline {
+    flex-basis: 100%;
+    order: -1;
+  }
+}

@@ -1,0 +1,180 @@
+// One recording, played twice over: as the bee lived it, and as the beekeeper saw it.
+import browser
+import icons { Icon }
+import ./frames { each_frame }
+import ./paint/picture
+import ./paint/trails { leap_color }
+import ./rules/flight { tick_seconds }
+import ./rules/harvests { Harvest }
+import ./rules/leaps { Span }
+import ./rules/readings
+import ./rules/run { Run }
+import ./rules/scene { Scene, Viewpoint }
+
+// The replay opens this many ticks before the first leap.
+const lead_in = 45
+
+table Speed | label: Str | factor: F64 {
+  slow      | "¼×"       | 0.25
+  normal    | "1×"       | 1.0
+  fast      | "3×"       | 3.0
+}
+
+pub view Replay(recording: Run, harvest: Harvest) {
+  live spans = leaps.leaps(recording)
+  live end = F64(recording.ticks())
+  var time = F64(max((leaps.leaps(recording).first()?.from else 0) - lead_in, 0))
+  var is_playing = true
+  var speed = Speed.normal
+  live current = leaps.latest(@spans, @time)
+  live next = (@current else -1) + 1
+
+  task keep_playing {
+    run while @is_playing
+
+    await each_frame(seconds => {
+      @time = min(@time + seconds / tick_seconds * @speed.factor, @end)
+      if @time == @end { @is_playing = false }
+    })
+  }
+
+  fn toggle() {
+    if @time == @end { @time = 0.0 }
+    @is_playing = not @is_playing
+  }
+
+  fn go_to_leap(number: Int) {
+    @time = F64(@spans[number].from)
+    @is_playing = true
+  }
+
+  fn seek(tick: Int) {
+    @time = F64(tick)
+    @is_playing = false
+  }
+
+  <div class="views">
+    for viewpoint in Viewpoint.all {
+      <Picture
+        recording={recording}
+        harvest={harvest}
+        spans={@spans}
+        time={@time}
+        viewpoint={viewpoint}
+      />
+    }
+  </div>
+  <div class="transport panel">
+    <div class="buttons">
+      <button
+        class="icon"
+        aria-label="Previous leap"
+        disabled={(@current else 0) == 0}
+        on.click={go_to_leap(max((@current else 0) - 1, 0))}
+      >
+        <Icon name={icons.skip_back}/>
+      </button>
+      <button
+        class="icon"
+        aria-label={if @is_playing { "Pause the replay" } else { "Play the replay" }}
+        on.click={toggle()}
+      >
+        if @is_playing { <Icon name={icons.pause}/> } else { <Icon name={icons.play}/> }
+      </button>
+      <button
+        class="icon"
+        aria-label="Next leap"
+        disabled={@next >= @spans.size}
+        on.click={if @next < @spans.size { go_to_leap(@next) }}
+      >
+        <Icon name={icons.skip_forward}/>
+      </button>
+    </div>
+    <div class="timeline">
+      <LeapMarks spans={@spans} ticks={recording.ticks()}/>
+      <input
+        type="range"
+        aria-label="Moment"
+        min="0"
+        max={recording.ticks()}
+        value={@time.floor().to_int_clamped()}
+        on.input={seek(value)}
+      />
+    </div>
+    <span id="moment">
+      "{readings.clock(@time.floor().to_int_clamped())} / {readings.clock(recording.ticks())}"
+    </span>
+    <div class="segmented" role="group" aria-label="Speed">
+      for choice in Speed.all {
+        <button aria-pressed={@speed == choice} on.click={@speed = choice}>{choice.label}</button>
+      }
+    </div>
+  </div>
+}
+
+view LeapMarks(spans: [Span], ticks: Int) {
+  <div class="marks">
+    for number, leap in spans key number {
+      <span
+        style.left="{100.0 * F64(leap.from) / F64(ticks)}%"
+        style.width="{100.0 * F64(leap.to - leap.from) / F64(ticks)}%"
+        style.background-color={leap_color(number)}
+      ></span>
+    }
+  </div>
+}
+
+table heading_for(viewpoint: Viewpoint) -> Str {
+  :drum => "Riding the drum"
+  :room => "From above"
+}
+
+view Picture(recording: Run, harvest: Harvest, spans: [Span], time: F64, viewpoint: Viewpoint) {
+  live current = leaps.latest(spans, time)
+
+  // A replay that has stopped is painted again only if its size changes.
+  var painted = (-1.0, 0)
+
+  fn paint(canvas: HTMLCanvasElement) {
+    wanted = (time, Int(canvas.client_width))
+    if @painted == wanted { return }
+    @painted = wanted
+    picture.paint_overview(canvas, Scene { run: recording, time }, spans, viewpoint, harvest)
+  }
+
+  <figure class="from-{viewpoint.name}">
+    <canvas
+      role="img"
+      aria-label={heading_for(viewpoint)}
+      on.mount={await each_frame(_ => paint(element))}
+    ></canvas>
+    <figcaption>
+      <h2>{heading_for(viewpoint)}</h2>
+      if @current is some(number) {
+        <Bend recording={recording} leap={spans[number]} number={number} viewpoint={viewpoint}/>
+      } else {
+        <p>"She hasn't jumped yet."</p>
+      }
+    </figcaption>
+  </figure>
+}
+
+view Bend(recording: Run, leap: Span, number: Int, viewpoint: Viewpoint) {
+  live degrees = leaps.bend(recording, leap, viewpoint).to_fixed(0)
+  live has_flutter = not leaps.stretches(recording, leap, :fluttering).is_empty()
+  live has_bump = not leaps.stretches(recording, leap, :bumping).is_empty()
+
+  <p>
+    <strong style.color={leap_color(number)}>"Leap {number + 1}"</strong>
+    " bends by "
+    <strong>"{@degrees}°"</strong>
+    {exceptions(@has_flutter, @has_bump)}
+  </p>
+}
+
+table exceptions(has_flutter: Bool, has_bump: Bool) -> Str {
+  false | false => ""
+  true  | false => ", apart from fluttering"
+  false | true  => ", apart from bumps"
+  true  | true  => ", apart from fluttering and bumps"
+}

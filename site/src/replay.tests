@@ -1,0 +1,109 @@
+import test_tabs { BrowserTab, css, wait }
+import ./helpers { open_game, rgb_at, seconds_played, text_of, win_clover }
+
+with test_tabs
+
+fn moment(tab: BrowserTab) -> Int { tab.value("Moment").to_int() else panic("no moment") }
+
+// She jumps once from where she starts, at tick 121, and the replay is opened a second later.
+fn replay_one_jump() -> BrowserTab {
+  tab = open_game()
+  wait(2s)
+  tab.press("space")
+  wait(1s)
+  tab.press("v")
+  tab
+}
+
+// Whether a point, in the drum's units, has the first leap's color in one of the two pictures.
+fn is_on_trail(tab: BrowserTab, viewpoint: Str, x: F64, y: F64) -> Bool {
+  canvas = ".from-{viewpoint} canvas"
+  half = tab.bounding_box(css(canvas)).width / 2.0
+  rgb_at(tab, canvas, half + half * x / 930.0, half + half * y / 930.0) == (0x5e, 0xe7, 0xff)
+}
+
+// By tick 121 the drum has turned 1.632 and its spin is 1.025. She leaves from 842 out, with 863
+// along the wall and 600 inward, and this follows her with nothing but those figures.
+test "both pictures show one jump, which is straight from above and curved on the drum" {
+  tab = replay_one_jump()
+  tab.resize(1280, 800)
+  tab.type("Moment", "180")
+  wait(200ms)
+  for seconds in [0.15, 0.35, 0.5] {
+    (along, out) = (863.0 * seconds, 842.0 - 600.0 * seconds)
+    for (viewpoint, turn) in [("room", 1.632), ("drum", -1.026 * seconds)] {
+      (x, y) = (along * turn.cos() + out * turn.sin(), out * turn.cos() - along * turn.sin())
+      expect is_on_trail(tab, viewpoint, x, y)
+      expect not is_on_trail(tab, if viewpoint == "room" { "drum" } else { "room" }, x, y)
+    }
+  }
+
+  // She coasts for 42 ticks and lands on a comb. By the formula above, her heading on the drum goes
+  // from 1 degree right of straight up to 132.
+  expect text_of(tab, "figcaption p") == "Leap 1 bends by 131°|Leap 1 bends by 0°"
+}
+
+test "the replay starts just before the first leap, plays at the chosen speed and stops at the end" {
+  tab = replay_one_jump()
+  expect moment(tab) == 121 - 45 and text_of(tab, "#moment") == "0:01.2 / 0:03.0"
+  expect text_of(tab, ".from-room p") == "She hasn't jumped yet."
+  wait(200ms)
+  tab.click("¼×")
+  before = moment(tab)
+  wait(800ms)
+  expect moment(tab) == before + 12
+
+  tab.click("3×")
+  wait(1s)
+  expect moment(tab) == 180
+  tab.click("Play the replay")
+  expect moment(tab) == 0
+}
+
+test "the game waits during a replay, and carries on from where it was" {
+  tab = replay_one_jump()
+  expect text_of(tab, "h1") == "Her run so far"
+  tab.press("space")
+  wait(1s)
+  tab.click("Carry on")
+  expect seconds_played(tab) == 3.0
+  wait(500ms)
+  tab.click("Replay")
+  expect tab.count(css(".marks span")) == 1
+}
+
+test "a run that hasn't begun can be replayed" {
+  tab = open_game()
+  tab.press("v")
+  wait(300ms)
+  expect tab.is_disabled("Previous leap") and tab.is_disabled("Next leap")
+  expect text_of(tab, "#summary") == "Clover · 0 of 3 pollen · 0 of 416 cells emptied"
+}
+
+test "the caption owns up to a flutter" {
+  tab = open_game()
+  wait(2s)
+  tab.press("space")
+  wait(500ms)
+  tab.key_down("space")
+  wait(100ms)
+  tab.press("v")
+  tab.click("Next leap")
+  expect text_of(tab, ".from-room p") == "Leap 1 bends by 0°, apart from fluttering"
+}
+
+test "reaching the axle opens the replay, whose leaps can be stepped through" {
+  tab = open_game()
+  win_clover(tab)
+  expect text_of(tab, "h1") == "She reached the axle in 0:05.4"
+  tab.type("Moment", "0")
+  tab.click("Next leap")
+  expect text_of(tab, ".from-room p") == "Leap 1 bends by 0°, apart from bumps"
+  tab.click("Next leap")
+  tab.click("Next leap")
+  tab.click("Previous leap")
+  expect text_of(tab, ".from-room p") == "Leap 2 bends by 0°"
+
+  tab.click("Next: Orange blossom")
+  expect text_of(tab, ".advice strong").trim() == "Orange blossom." and seconds_played(tab) == 0.0
+}

@@ -1,0 +1,42 @@
+// The screen around a replay, which says how the run went and what to do next.
+import ./game
+import ./replay { Replay }
+import ./rules/level { pollen_count }
+import ./rules/readings
+import ./rules/run { Run }
+
+fn headline(played: Run) -> Text {
+  if played.is_won() {
+    "She reached the axle in {readings.clock(played.ticks())}"
+  } else if played.is_over() {
+    "The beekeeper stopped, and lifted her out"
+  } else {
+    "Her run so far"
+  }
+}
+
+fn summary(played: Run) -> Text {
+  emptied = played.drops.count(drop => drop is not none)
+  "{played.now().pollen.size} of {pollen_count} pollen · {emptied} of {played.drops.size} cells emptied"
+}
+
+// The section takes the focus, so that a last press of Space doesn't land on a button.
+pub view Review() {
+  <section class="review" tabindex="-1" autofocus aria-label="Replay">
+    <header>
+      <hgroup>
+        <h1>{headline(game.current)}</h1>
+        <p id="summary">"{game.harvest.title} · {summary(game.current)}"</p>
+      </hgroup>
+      <div class="row">
+        <button on.click={game.start(game.harvest)}>"Start over"</button>
+        if not game.current.is_over() {
+          <button class="primary" on.click={game.show(:playing)}>"Carry on"</button>
+        } else if game.current.is_won() and game.harvest.next() is some(next) {
+          <button class="primary" on.click={game.start(next)}>"Next: {next.title}"</button>
+        }
+      </div>
+    </header>
+    <Replay recording={game.current} harvest={game.harvest}/>
+  </section>
+}
