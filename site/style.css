@@ -25,6 +25,19 @@ h2 {
   color: var(--cream);
 }
 
+button:not(.primary, .plain, .segmented > *) {
+  color: var(--cream);
+  background: #432c16;
+}
+
+button:not(.primary, .plain, .segmented > *):hover:enabled {
+  background: #583a1c;
+}
+
+.segmented {
+  background: #432c16;
+}
+
 button.primary {
   color: #2b1a10;
   background: var(--honey);

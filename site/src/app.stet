@@ -1,10 +1,16 @@
 import ./game
 import ./keys
+import ./menu { Menu }
 import ./play { Play }
-import ./review { Review }
+import ./review { Example, Review }
 
 view Page() {
   <main class="dark" on.keydown={keys.key_down(event)} on.keyup={keys.key_up(event)}>
-    if game.screen == :replay { <Review/> } else { <Play/> }
+    match game.screen {
+      :menu => <Menu/>
+      :playing | :paused => <Play/>
+      :replay => <Review/>
+      :example => <Example/>
+    }
   </main>
 }

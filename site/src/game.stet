@@ -9,9 +9,9 @@ import ./rules/scene { Scene }
 // The game stays on the screen for this many ticks after it's over, and then the replay begins.
 const curtain_ticks = 80.0
 
-pub type Screen = playing | paused | replay
+pub type Screen = menu | playing | paused | replay | example
 
-pub var screen = Screen.playing
+pub var screen = Screen.menu
 pub var harvest = Harvest.clover
 pub var current = Run(Harvest.clover.level())
 pub var buttons = Pad()
@@ -23,6 +23,8 @@ var spare = 0.0
 
 // The picture is up to a tick behind the run, so that it always has two frames to blend.
 pub live time = F64(@current.ticks()) - 1.0 + @spare
+
+pub fn choose(chosen: Harvest) { @harvest = chosen }
 
 pub fn start(chosen: Harvest) {
   @harvest = chosen

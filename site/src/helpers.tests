@@ -3,10 +3,16 @@ import test_tabs { BrowserTab, css, open_tab, wait }
 
 // A small window is quicker to paint, and ten frames a second is the slowest rate at which the game
 // still keeps time.
-pub fn open_game() -> BrowserTab {
+pub fn open_menu() -> BrowserTab {
   tab = open_tab("/")
   tab.resize(400, 400)
   tab.set_frame_rate(10)
+  tab
+}
+
+pub fn open_game() -> BrowserTab {
+  tab = open_menu()
+  tab.click("Play Clover")
   tab
 }
 

@@ -1,6 +1,7 @@
 // The screen around a replay, which says how the run went and what to do next.
 import ./game
 import ./replay { Replay }
+import ./rules/examples { example }
 import ./rules/level { pollen_count }
 import ./rules/readings
 import ./rules/run { Run }
@@ -20,23 +21,38 @@ fn summary(played: Run) -> Text {
   "{played.now().pollen.size} of {pollen_count} pollen · {emptied} of {played.drops.size} cells emptied"
 }
 
-// The section takes the focus, so that a last press of Space doesn't land on a button.
 pub view Review() {
+  <Sheet title={headline(game.current)} recording={game.current}>
+    <button on.click={game.start(game.harvest)}>"Start over"</button>
+    if not game.current.is_over() {
+      <button class="primary" on.click={game.show(:playing)}>"Carry on"</button>
+    } else if game.current.is_won() and game.harvest.next() is some(next) {
+      <button class="primary" on.click={game.start(next)}>"Next: {next.title}"</button>
+    }
+  </Sheet>
+}
+
+pub view Example() {
+  live recording = example(game.harvest)
+
+  <Sheet title="One way to the axle" recording={@recording}>
+    <button class="primary" on.click={game.start(game.harvest)}>"Try it yourself"</button>
+  </Sheet>
+}
+
+// The section takes the focus, so that a last press of Space doesn't land on a button.
+view Sheet(title: Str, recording: Run, children: view()) {
   <section class="review" tabindex="-1" autofocus aria-label="Replay">
     <header>
       <hgroup>
-        <h1>{headline(game.current)}</h1>
-        <p id="summary">"{game.harvest.title} · {summary(game.current)}"</p>
+        <h1>{title}</h1>
+        <p id="summary">"{game.harvest.title} · {summary(recording)}"</p>
       </hgroup>
       <div class="row">
-        <button on.click={game.start(game.harvest)}>"Start over"</button>
-        if not game.current.is_over() {
-          <button class="primary" on.click={game.show(:playing)}>"Carry on"</button>
-        } else if game.current.is_won() and game.harvest.next() is some(next) {
-          <button class="primary" on.click={game.start(next)}>"Next: {next.title}"</button>
-        }
+        <button on.click={game.show(:menu)}>"All drums"</button>
+        children()
       </div>
     </header>
-    <Replay recording={game.current} harvest={game.harvest}/>
+    <Replay recording={recording} harvest={game.harvest}/>
   </section>
 }

@@ -45,7 +45,7 @@ pub fn paint_frame(brush: Pen, comb: Comb) {
   (middle, depth) = ((comb.top + comb.bottom()) / 2.0, comb.bottom() - comb.top)
   brush.line_cap = :butt
   band(brush, middle + 9.0, from, to, depth, "rgb(0 0 0 / 0.22)")
-  band(brush, middle, from, to, depth, "#b9843d")
+  band(brush, middle, from, to, depth, "#9a6628")
   brush.line_cap = :round
   band(brush, comb.top + 2.0, from, to, 6.0, "#fbe7b4")
 }

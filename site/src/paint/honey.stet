@@ -11,13 +11,13 @@ import ./pen { Pen, circle, fill, line, stroke }
 table honey_color(harvest: Harvest) -> Literal {
   :clover    => "#ffc62e"
   :lavender  => "#ffd766"
-  :orange    => "#ff9f1c"
-  :heather   => "#f5822e"
-  :buckwheat => "#d9601f"
-  :manuka    => "#f0b040"
+  :orange    => "#ffab24"
+  :heather   => "#ffa852"
+  :buckwheat => "#ff8a3d"
+  :manuka    => "#ffbf4d"
 }
 
-const empty_color = "#4a2e12"
+const empty_color = "#38210c"
 const shine = "rgb(255 250 220 / 0.7)"
 
 const corners: List<Vector> =

@@ -47,6 +47,16 @@ pub fn paint_close_up(brush: Pen, camera: Camera, scene: Scene, harvest: Harvest
   honey.paint_drops(brush, scene, :drum, harvest, 9)
 }
 
+// The whole drum, as the beekeeper sees it.
+pub fn paint_preview(canvas: HTMLCanvasElement, scene: Scene, harvest: Harvest) {
+  wall = scene.run.level.wall
+  brush = aim(canvas, Camera.whole_drum(wall)) else return
+  paint_extractor(brush, scene, :room, harvest, _ => true)
+  paint_lights(brush, scene, :room)
+  honey.paint_drops(brush, scene, :room, harvest, 9)
+  paint_bee(brush, scene, :room, wall / 560.0)
+}
+
 // The whole drum, with the bee's leaps drawn over it. The combs are dimmed so that those stand out.
 pub fn paint_overview(
   canvas: HTMLCanvasElement,

@@ -9,7 +9,7 @@ pub table Harvest | title: Str       | hint: Str {
   clover          | "Clover"         | "Jumps drift with the spin. The dots show where yours would go."
   orange          | "Orange blossom" | "This beekeeper keeps reversing, and your jumps bend the other way."
   lavender        | "Lavender"       | "Run against the spin and you weigh less, so you jump higher."
-  buckwheat       | "Buckwheat"      | "These combs stand on end. Land on their tips."
+  buckwheat       | "Buckwheat"      | "Flying honey gums up your wings, and then you can't flutter for a while."
   heather         | "Heather"        | "The gaps are narrow. Press jump again in the air, and hold it to flutter."
   manuka          | "Manuka"         | "For a moment as the crank reverses, you weigh nothing at all."
 }
@@ -88,12 +88,13 @@ fn Harvest.layout(self) -> Level {
   }
 }
 
-// Five staircases that wind inward. Each step is 200 units long, and 20 degrees on from the last.
+// Five staircases that wind inward. Each step is 20 degrees on from the last, and is 200 units long
+// wherever there is room for that.
 fn spiral() -> List<Comb> {
   var combs = List<Comb>()
   for step in 0..7 {
     top = 960.0 - 122.0 * F64(step)
-    combs.append(ring(top, 5, (200.0 / top).to_degrees(), 20.0 * F64(step - 1)))
+    combs.append(ring(top, 5, min((200.0 / top).to_degrees(), 24.0), 20.0 * F64(step - 1)))
   }
 
   combs

@@ -1,13 +1,15 @@
 // A search for a way through a drum, with which the tests check that every drum can be finished.
+// After changing a drum, get a new example for it with
+//   stet eval -v site/src/rules/harvests.tests 'find_route(Harvest.clover.level(), wants_pollen: true)'
 import ./bee { Controls, Heading }
 import ./frame { Frame }
 import ./level { Level }
 import ./route { Hop }
 
-data Lead { frame: Frame, route: List<Hop> }
+data Lead { frame: Frame, route: List<Hop>, bumps: Int = 0 }
 
 // The search keeps this many of its best leads after each hop.
-const breadth = 24
+const breadth = 40
 
 // Finds a route that starts after a wait. It never jumps while the drum is slow, since a player
 // shouldn't need that trick.
@@ -18,7 +20,7 @@ pub fn find_route(level: Level, wait: Int = 0, wants_pollen: Bool = false) -> Li
   var seen = Set<(Int, Int, Int, List<Int>)>()
   for _ in 0..30 {
     var found = leads.flat_map(lead => hops_from(level, lead))
-    found.sort_by(lead => cost(level, lead.frame, wants_pollen).ordered_bits())
+    found.sort_by(lead => cost(level, lead, wants_pollen).ordered_bits())
     leads.clear()
     for lead in found {
       if not lead.frame.bee.is_at_axle() {
@@ -41,9 +43,11 @@ fn hops_from(level: Level, lead: Lead) -> List<Lead> {
       frame = frame.next(level, Controls { heading })
       if not frame.bee.is_standing() { break }
       if ticks < 12 or ticks % 6 != 0 or frame.drum.spin.abs() < level.crank.first_spin { continue }
-      end = frame.forecast(level, heading, 150).last() else continue
+      leap = frame.forecast(level, heading, 150)
+      end = leap.last() else continue
+      bumps = lead.bumps + leap.count(it => it.bee.motion == :bumping)
       if end.bee.is_standing() or end.bee.is_at_axle() {
-        found.push(Lead { frame: end, route: lead.route + [Hop { heading, ticks }] })
+        found.push(Lead { frame: end, route: lead.route + [Hop { heading, ticks }], bumps })
       }
     }
   }
@@ -51,9 +55,11 @@ fn hops_from(level: Level, lead: Lead) -> List<Lead> {
   found
 }
 
-// How far she has to go, by way of the pollen that's left if she wants it.
-fn cost(level: Level, frame: Frame, wants_pollen: Bool) -> F64 {
-  var total = F64(frame.drum.tick) / 4.0
+// How far she has to go, by way of the pollen that's left if she wants it. Time and bumps count
+// against a lead too, since the routes are shown as examples.
+fn cost(level: Level, lead: Lead, wants_pollen: Bool) -> F64 {
+  frame = lead.frame
+  var total = F64(frame.drum.tick) / 4.0 + 150.0 * F64(lead.bumps)
   var at = frame.bee.place.vector()
   for i, grain in level.pollen {
     if not wants_pollen or frame.pollen.has(i) { continue }

@@ -1,0 +1,66 @@
+// The first screen, where a drum is chosen.
+import browser
+import ./frames { each_frame }
+import ./game
+import ./paint/picture
+import ./rules/examples { example }
+import ./rules/flight { tick_seconds }
+import ./rules/harvests { Harvest }
+import ./rules/scene { Scene }
+
+pub view Menu() {
+  <section class="menu">
+    <div class="words">
+      <hgroup>
+        <h1>"Bee in the " <em>"Extractor"</em></h1>
+        <p>
+          "She's too sticky to fly, and the drum is spinning. Hop her from the wall to the axle. "
+          "In here outward is down, and every jump curves."
+        </p>
+      </hgroup>
+      <div class="drums" role="group" aria-label="Drums">
+        for harvest in Harvest.all { <Choice harvest={harvest}/> }
+      </div>
+      <div class="row">
+        <button class="primary" autofocus on.click={game.start(game.harvest)}>
+          "Play {game.harvest.title}"
+        </button>
+        <button on.click={game.show(:example)}>"Watch a bee do it"</button>
+      </div>
+    </div>
+    <Preview harvest={game.harvest} key={game.harvest}/>
+  </section>
+}
+
+view Choice(harvest: Harvest) {
+  <button
+    class="plain drum"
+    aria-label={harvest.title}
+    aria-pressed={harvest == game.harvest}
+    on.click={game.choose(harvest)}
+  >
+    <span class="cell">{Int(harvest) + 1}</span>
+    <strong>{harvest.title}</strong>
+  </button>
+}
+
+// The drum's example, over and over. It has no trails, which are left for the replay to reveal.
+view Preview(harvest: Harvest) {
+  live recording = example(harvest)
+  var time = 0.0
+
+  fn paint(canvas: HTMLCanvasElement, seconds: F64) {
+    is_calm = Window.matches_media("(prefers-reduced-motion: reduce)")
+    if not is_calm {
+      @time = (@time + seconds / tick_seconds).floor_mod(F64(@recording.ticks() + 40))
+    }
+
+    picture.paint_preview(canvas, Scene { run: @recording, time: @time }, harvest)
+  }
+
+  <canvas
+    role="img"
+    aria-label="The {harvest.title} drum, from above"
+    on.mount={await each_frame(seconds => paint(element, seconds))}
+  ></canvas>
+}
