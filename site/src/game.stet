@@ -1,10 +1,12 @@
 // The game that's being played: which drum it's in, its run so far, and what the player holds.
+import ./honors
 import ./paint/camera { Camera }
 import ./rules/flight { tick_seconds }
 import ./rules/harvests { Harvest }
 import ./rules/pad { Button, Pad }
 import ./rules/run { Run }
 import ./rules/scene { Scene }
+import ./rules/scores { score_of }
 
 // The game stays on the screen for this many ticks after it's over, and then the replay begins.
 const curtain_ticks = 80.0
@@ -63,6 +65,7 @@ pub fn play_for(seconds: F64) {
     @spare -= 1.0
     controls = @buttons.take_controls(@current.level, @current.now())
     @current.advance(controls)
+    if score_of(@current) is some(score) { honors.record(@harvest, score) }
   }
 
   @lens = @lens.following(Scene { run: @current, time: @time }.bee(:drum), seconds)

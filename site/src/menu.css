@@ -61,6 +61,14 @@ hgroup p {
   border-color: var(--honey);
 }
 
+small {
+  display: flex;
+  align-items: center;
+  gap: 0.6rem;
+  color: var(--faint);
+  font-weight: 400;
+}
+
 .cell {
   display: grid;
   flex: none;

@@ -2,10 +2,12 @@
 import browser
 import ./frames { each_frame }
 import ./game
+import ./honors { Honors }
 import ./paint/picture
 import ./rules/examples { example }
 import ./rules/flight { tick_seconds }
 import ./rules/harvests { Harvest }
+import ./rules/readings
 import ./rules/scene { Scene }
 
 pub view Menu() {
@@ -36,11 +38,22 @@ view Choice(harvest: Harvest) {
   <button
     class="plain drum"
     aria-label={harvest.title}
+    aria-describedby="score-{harvest.name}"
     aria-pressed={harvest == game.harvest}
     on.click={game.choose(harvest)}
   >
     <span class="cell">{Int(harvest) + 1}</span>
-    <strong>{harvest.title}</strong>
+    <span>
+      <strong>{harvest.title}</strong>
+      <small id="score-{harvest.name}">
+        if honors.best_in(harvest) is some(score) {
+          <span class="best">{readings.clock(score.ticks)}</span>
+          <Honors score={score} is_brief={true}/>
+        } else {
+          "Not yet escaped"
+        }
+      </small>
+    </span>
   </button>
 }
 

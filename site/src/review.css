@@ -24,6 +24,9 @@ h1 {
 }
 
 p {
+  display: flex;
+  flex-wrap: wrap;
+  gap: 0 1rem;
   margin: 0;
   color: var(--faint);
   font-size: 0.9rem;

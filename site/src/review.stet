@@ -1,10 +1,12 @@
 // The screen around a replay, which says how the run went and what to do next.
 import ./game
+import ./honors { Honors }
 import ./replay { Replay }
 import ./rules/examples { example }
 import ./rules/level { pollen_count }
 import ./rules/readings
 import ./rules/run { Run }
+import ./rules/scores { Score, score_of }
 
 fn headline(played: Run) -> Text {
   if played.is_won() {
@@ -46,7 +48,12 @@ view Sheet(title: Str, recording: Run, children: view()) {
     <header>
       <hgroup>
         <h1>{title}</h1>
-        <p id="summary">"{game.harvest.title} · {summary(recording)}"</p>
+        <p>
+          <span id="summary">"{game.harvest.title} · {summary(recording)}"</span>
+          if game.screen == :replay and score_of(recording) is some(score) {
+            <Standing score={score}/>
+          }
+        </p>
       </hgroup>
       <div class="row">
         <button on.click={game.show(:menu)}>"All drums"</button>
@@ -55,4 +62,11 @@ view Sheet(title: Str, recording: Run, children: view()) {
     </header>
     <Replay recording={recording} harvest={game.harvest}/>
   </section>
+}
+
+view Standing(score: Score) {
+  <Honors score={score}/>
+  if honors.best_in(game.harvest) is some(best) {
+    <span class="best">"Your best is {readings.clock(best.ticks)}"</span>
+  }
 }

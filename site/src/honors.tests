@@ -1,0 +1,49 @@
+import test_tabs { wait }
+import ./helpers { open_game, open_menu, text_of, win_clover }
+
+with test_tabs
+
+const clover_row = ".drum:nth-child(1) small"
+
+fn saved_clover(ticks: Int) -> Text {
+  `{"best":{"clover":{"ticks":` + "{ticks}" + `,"has_all_pollen":true,"has_no_flutter":false}}}`
+}
+
+test "a win is shown with its honors, and is still there after a reload" {
+  tab = open_game()
+  win_clover(tab)
+  expect text_of(tab, ".honor") == "No fluttering"
+  tab.reload()
+  expect text_of(tab, ".drum .best") == "0:05.4"
+  expect text_of(tab, "{clover_row} .honor") == "No fluttering"
+  expect text_of(tab, ".drum:nth-child(2) small") == "Not yet escaped"
+}
+
+test "the quicker of the old time and the new one is kept, with the honors of both" {
+  (old_ticks, best) = each((300, "0:05.0"), (600, "0:05.4"))
+  tab = open_menu()
+  tab.store(:local, "scores", saved_clover(old_ticks))
+  tab.click("Play Clover")
+  win_clover(tab)
+  expect text_of(tab, ".best") == "Your best is {best}"
+  tab.click("All drums")
+  expect text_of(tab, ".drum .best") == best
+  expect text_of(tab, "{clover_row} .honor") == "All the pollen|No fluttering"
+}
+
+test "neither an example nor an unfinished run earns anything" {
+  tab = open_menu()
+  tab.click("Watch a bee do it")
+  tab.click("Try it yourself")
+  wait(500ms)
+  tab.press("v")
+  tab.click("All drums")
+  expect text_of(tab, clover_row) == "Not yet escaped"
+}
+
+test "scores that can't be read are ignored" {
+  tab = open_menu()
+  tab.store(:local, "scores", each("nonsense", saved_clover(-5)))
+  tab.reload()
+  expect text_of(tab, clover_row) == "Not yet escaped"
+}

@@ -1,0 +1,61 @@
+// The best that a player has done in each drum. This is what's saved in the browser.
+import json { Json }
+import ./level { pollen_count }
+import ./run { Run }
+
+// A best time and the two honors may each come from a different run.
+pub data Score { ticks: Size, has_all_pollen: Bool, has_no_flutter: Bool }
+pub Score is Json
+
+// Only a run that reached the axle has a score.
+pub fn score_of(run: Run) -> Score? {
+  claim (result is none) == not run.is_won()
+
+  if not run.is_won() { return none }
+  Score {
+    ticks: Size(run.ticks()),
+    has_all_pollen: run.now().pollen.size == pollen_count,
+    has_no_flutter: not run.has_fluttered(),
+  }
+}
+
+// The keys are the names of the harvests.
+pub data Scores { best: Map<Text, Score> = Map() }
+pub Scores is Json
+
+pub fn Scores.record(edit self, name: Str, score: Score) {
+  // Nothing that has been earned is ever lost, in this drum or in another.
+  claim every other, earned in old @best {
+    @best.get(other) is some(kept) and is_as_good(kept, earned)
+  }
+
+  claim @best.get(name) is some(kept) and is_as_good(kept, score)
+
+  // Nothing is given that wasn't earned.
+  claim every other, kept in @best {
+    if other == name {
+      comes_from(kept, score, (old @best).get(name) else score)
+    } else {
+      (old @best).get(other) == kept
+    }
+  }
+
+  before = @best.get(name) else score
+  @best[name] = Score {
+    ticks: min(before.ticks, score.ticks),
+    has_all_pollen: before.has_all_pollen or score.has_all_pollen,
+    has_no_flutter: before.has_no_flutter or score.has_no_flutter,
+  }
+}
+
+spec fn is_as_good(a: Score, b: Score) -> Bool {
+  a.ticks <= b.ticks
+    and (a.has_all_pollen or not b.has_all_pollen)
+    and (a.has_no_flutter or not b.has_no_flutter)
+}
+
+spec fn comes_from(kept: Score, a: Score, b: Score) -> Bool {
+  (kept.ticks == a.ticks or kept.ticks == b.ticks)
+    and (not kept.has_all_pollen or a.has_all_pollen or b.has_all_pollen)
+    and (not kept.has_no_flutter or a.has_no_flutter or b.has_no_flutter)
+}
