@@ -81,3 +81,9 @@ dialog.paused {
   border: 1px solid var(--edge);
   background: #20140c;
 }
+
+@media (pointer: coarse) {
+  .keys {
+    display: none;
+  }
+}

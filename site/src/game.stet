@@ -55,6 +55,8 @@ task pause_when_left {
 
 pub fn press(source: Str, button: Button) { @buttons.press(source, button) }
 
+pub fn slide(source: Str, button: Button) { @buttons.slide(source, button) }
+
 pub fn release(source: Str) { @buttons.release(source) }
 
 // The rules move in whole ticks, however fast the screen is.

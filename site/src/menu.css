@@ -118,6 +118,12 @@ canvas {
     font-size: 0.95rem;
   }
 
+  .drum {
+    gap: 0.5rem;
+    padding-inline: 0.5rem 0;
+    font-size: 0.85rem;
+  }
+
   .row button {
     flex: 1;
     padding-inline: 0.6rem;

@@ -28,6 +28,18 @@
   height: min(22vmin, 170px);
 }
 
+.choices {
+  display: grid;
+  grid-template-columns: 1fr 1fr;
+  gap: 0.5rem;
+  margin-top: 1rem;
+}
+
+.choices button {
+  width: 100%;
+  padding-inline: 0.3rem;
+}
+
 .advice {
   position: absolute;
   inset: auto 0 0;
@@ -52,4 +64,21 @@
 
 .advice strong {
   color: var(--honey);
+}
+
+/* The thumbs' controls take the bottom of a touch screen, so the advice moves above or between them. */
+@media (any-pointer: coarse) {
+  .advice {
+    padding-bottom: 7rem;
+  }
+
+  .advice p {
+    font-size: 0.95rem;
+  }
+}
+
+@media (any-pointer: coarse) and (orientation: landscape) {
+  .advice {
+    padding: 1rem 8.5rem 0.6rem 12.5rem;
+  }
 }

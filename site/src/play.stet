@@ -12,6 +12,7 @@ import ./paint/guide
 import ./paint/map { paint_map }
 import ./paint/picture
 import ./rules/scene { Scene }
+import ./thumbs { Thumbs }
 
 // The dots look this far ahead, which is longer than any ordinary jump.
 const forecast_ticks = 150
@@ -78,6 +79,7 @@ pub view Play() {
       <p><strong>"{game.harvest.title}. "</strong>{game.harvest.hint}</p>
       <KeyList/>
     </aside>
+    <Thumbs/>
     if game.screen == :paused { <Paused/> }
   </section>
 }
@@ -85,9 +87,9 @@ pub view Play() {
 view Paused() {
   <dialog.Dialog class="paused" aria-label="Paused" on.close={game.show(:playing)}>
     <h2>"Paused"</h2>
-    <p>{game.harvest.hint}</p>
+    <p>"Get her to the glowing axle. For honors, gather all the pollen, or never flutter."</p>
     <KeyList/>
-    <div class="stack">
+    <div class="choices">
       <button class="primary" autofocus on.click={game.show(:playing)}>"Carry on"</button>
       <button on.click={game.show(:replay)}>"Replay from above"</button>
       <button on.click={game.start(game.harvest)}>"Start over"</button>

@@ -83,23 +83,49 @@ strong {
   font-variant-numeric: tabular-nums;
 }
 
-@media (orientation: portrait) and (width < 760px) {
-  .views {
-    grid-template-columns: minmax(0, max(50dvh - 11.5rem, 14rem));
+/* On a phone, each caption goes beside its picture. */
+@media (orientation: portrait) and (width < 760px), (height < 480px) {
+  figure {
+    display: flex;
+    align-items: center;
+    justify-content: center;
+    gap: 0.6rem;
   }
 
   figcaption {
-    margin-inline: -2rem;
+    flex: 0 0 6.5rem;
     font-size: 0.85rem;
+  }
+
+  canvas {
+    width: min(100% - 7.1rem, var(--tallest));
   }
 
   h2 {
     font-size: 1.05rem;
   }
 
-  .transport {
-    column-gap: 0.3rem;
-    font-size: 0.8rem;
+  #moment {
+    display: none;
+  }
+}
+
+@media (height < 480px) {
+  .views {
+    --tallest: max(100dvh - 11rem, 9rem);
+    grid-template-columns: 1fr 1fr;
+    gap: 0;
+  }
+
+  .from-drum {
+    flex-direction: row-reverse;
+  }
+}
+
+@media (orientation: portrait) and (width < 760px) {
+  .views {
+    --tallest: max(50dvh - 8.5rem, 12rem);
+    grid-template-columns: 100%;
   }
 
   .timeline {

@@ -6,7 +6,7 @@ import ./level { Level }
 import ./plane { Place }
 
 pub table Harvest | title: Str       | hint: Str {
-  clover          | "Clover"         | "Jumps drift with the spin. The dots show where yours would go."
+  clover          | "Clover"         | "Climb to the axle. The dots show your jump, and a green ring means a step inward."
   orange          | "Orange blossom" | "This beekeeper keeps reversing, and your jumps bend the other way."
   lavender        | "Lavender"       | "Run against the spin and you weigh less, so you jump higher."
   buckwheat       | "Buckwheat"      | "Flying honey gums up your wings, and then you can't flutter for a while."

@@ -26,6 +26,13 @@ pub fn Pad.press(edit self, source: Str, button: Button) {
   if button == :jump { @wish = :undecided }
 }
 
+// Moves a finger that's already down to another button.
+pub fn Pad.slide(edit self, source: Str, button: Button) {
+  for edit hold in @holds {
+    if hold.source == source { hold.button = button }
+  }
+}
+
 pub fn Pad.release(edit self, source: Str) { @holds.retain(hold => hold.source != source) }
 
 // If left and right are both held, the later one wins.

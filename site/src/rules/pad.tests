@@ -65,3 +65,12 @@ test "a button stays down until everything that holds it lets go" {
   pad.release("arrow")
   expect pad.heading() == :still
 }
+
+test "a finger that slides changes its button, but one that only hovers does nothing" {
+  var pad = Pad()
+  pad.slide("finger", :left)
+  expect pad.heading() == :still
+  pad.press("finger", :left)
+  pad.slide("finger", :right)
+  expect pad.heading() == :right
+}

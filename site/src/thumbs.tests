@@ -1,0 +1,58 @@
+import test_tabs { BrowserTab, css, open_blank_tab, wait }
+import ./helpers { text_of }
+
+with test_tabs
+
+fn open_phone(width: Int = 360, height: Int = 640) -> BrowserTab {
+  tab = open_blank_tab()
+  tab.add_touch_screen()
+  tab.resize(width, height)
+  tab.set_frame_rate(10)
+  tab.visit("/")
+  tab
+}
+
+test "a thumb runs her, can slide to the other side, and stops her when it's lifted or canceled" {
+  tab = open_phone()
+  tab.tap("Play Clover")
+  tab.finger_down(css(".rocker"), 20.0, 40.0)
+  wait(2s)
+  expect text_of(tab, "#weight") == "53%"
+  tab.finger_move(css(".rocker"), 150.0, -60.0)
+  wait(500ms)
+  expect text_of(tab, "#weight") == "165%"
+  if each(true, false) { tab.finger_up() } else { tab.cancel_touch() }
+  wait(500ms)
+  expect text_of(tab, "#weight") == "102%"
+}
+
+test "the other thumb jumps and flutters while the first goes on running" {
+  tab = open_phone()
+  tab.tap("Play Clover")
+  wait(2s)
+  tab.finger_down(css(".rocker"), 150.0, 40.0)
+  tab.finger_down(css(".jump"), 40.0, 40.0, finger: 2)
+  wait(200ms)
+  tab.finger_up(finger: 2)
+  expect text_of(tab, ".jump") == "Flutter" and tab.count(css(".rocker .held")) == 1
+  tab.finger_down(css(".jump"), 40.0, 40.0, finger: 2)
+  wait(100ms)
+  tab.finger_up(finger: 2)
+  tab.finger_up()
+  tab.tap("Replay")
+  tab.tap("Next leap")
+  expect text_of(tab, ".from-room p") == "Leap 1 bends by 0°, apart from fluttering"
+}
+
+test "every screen fits a phone, upright or on its side" {
+  (width, height) = each((360, 640), (740, 360))
+  tab = open_phone(width: width, height: height)
+  expect not tab.overflows_horizontally(css("html"))
+  tab.tap("Watch a bee do it")
+  expect not tab.overflows_horizontally(css("html"))
+  tab.tap("Try it yourself")
+  boxes = tab.bounding_boxes(css(".gauges, .spin, .tools, .map, .advice p, .rocker, .jump"))
+  for i, box in boxes {
+    expect box.x + box.width <= F64(width) and boxes[..i].all(other => not other.overlaps(box))
+  }
+}
