@@ -106,7 +106,7 @@ strong {
   }
 
   #moment {
-    display: none;
+    font-size: 0.8rem;
   }
 }
 
@@ -129,7 +129,11 @@ strong {
   }
 
   .timeline {
-    flex-basis: 100%;
+    flex-basis: calc(100% - 7.5rem);
+  }
+
+  .timeline,
+  #moment {
     order: -1;
   }
 }
