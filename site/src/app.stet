@@ -3,6 +3,9 @@ import ./keys
 import ./menu { Menu }
 import ./play { Play }
 import ./review { Example, Review }
+import ./speaker { Speaker, WebAudio }
+
+with Speaker = WebAudio {}
 
 view Page() {
   <main class="dark" on.keydown={keys.key_down(event)} on.keyup={keys.key_up(event)}>

@@ -7,6 +7,7 @@ import ./rules/pad { Button, Pad }
 import ./rules/run { Run }
 import ./rules/scene { Scene }
 import ./rules/scores { score_of }
+import ./sound
 
 // The game stays on the screen for this many ticks after it's over, and then the replay begins.
 const curtain_ticks = 80.0
@@ -67,6 +68,7 @@ pub fn play_for(seconds: F64) {
     @spare -= 1.0
     controls = @buttons.take_controls(@current.level, @current.now())
     @current.advance(controls)
+    sound.play_latest(@current)
     if score_of(@current) is some(score) { honors.record(@harvest, score) }
   }
 

@@ -1,6 +1,7 @@
 // The keyboard. The bee's keys go by their position, so that W, A and D suit any layout.
 import ./game
 import ./rules/pad { Button }
+import ./sound
 
 table button_for(code: Str) -> Button? {
   "ArrowLeft" or "KeyA"          => :left
@@ -26,6 +27,7 @@ fn run_shortcut(event: KeyEvent) {
     "Escape" => game.pause()
     "r" | "R" => game.start(game.harvest)
     "v" | "V" => game.show(:replay)
+    "m" | "M" => sound.toggle()
     else => return
   }
 
@@ -45,5 +47,8 @@ pub view KeyList() {
     <li><kbd>"Space"</kbd>" again, held, to flutter"</li>
     <li><kbd>"V"</kbd>" replay"</li>
     <li><kbd>"R"</kbd>" start over"</li>
+    <li>
+      <kbd>"M"</kbd>if sound.is_on { " mute" } else { " unmute" }
+    </li>
   </ul>
 }

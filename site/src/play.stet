@@ -12,6 +12,7 @@ import ./paint/guide
 import ./paint/map { paint_map }
 import ./paint/picture
 import ./rules/scene { Scene }
+import ./sound
 import ./thumbs { Thumbs }
 
 // The dots look this far ahead, which is longer than any ordinary jump.
@@ -89,6 +90,9 @@ view Paused() {
     <h2>"Paused"</h2>
     <p>"Get her to the glowing axle. For honors, gather all the pollen, or never flutter."</p>
     <KeyList/>
+    <label>
+      <input type="checkbox" role="switch" checked={sound.is_on} on.change={sound.toggle()}/>"Sound"
+    </label>
     <div class="choices">
       <button class="primary" autofocus on.click={game.show(:playing)}>"Carry on"</button>
       <button on.click={game.show(:replay)}>"Replay from above"</button>

@@ -1,0 +1,39 @@
+import test_tabs { wait }
+import ./helpers { open_game }
+
+type Ear {}
+
+Ear is Speaker {
+  fn play(self, _tone: Tone) {}
+}
+
+with test_tabs, Speaker = Ear {}
+
+// A jump's tone is the only one that doubles its pitch.
+fn jumps_heard() -> Int {
+  Speaker.play.calls.count(call => call.args.tone.to == 2.0 * call.args.tone.from)
+}
+
+test "a jump is heard once, unless the sound is off, which it stays after a reload" {
+  tab = open_game()
+  wait(1s)
+  tab.press("space")
+  wait(1500ms)
+  expect jumps_heard() == 1
+
+  tab.press("m")
+  tab.reload()
+  tab.click("Play Clover")
+  heard = Speaker.play.calls.size
+  tab.press("space")
+  wait(1500ms)
+  expect Speaker.play.calls.size == heard
+
+  tab.click("Pause")
+  expect not tab.is_checked("Sound")
+  tab.click("Sound")
+  tab.click("Start over")
+  tab.press("space")
+  wait(200ms)
+  expect jumps_heard() == 2
+}
