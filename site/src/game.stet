@@ -34,6 +34,7 @@ pub fn start(chosen: Harvest) {
   @current = Run(chosen.level())
   @lens = Camera.whole_drum(@current.level.wall)
   @spare = 0.0
+  sound.chirp()
   show(:playing)
 }
 

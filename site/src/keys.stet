@@ -11,8 +11,8 @@ table button_for(code: Str) -> Button? {
 }
 
 pub fn key_down(event: KeyEvent) {
-  if game.screen != :playing or event.ctrl or event.meta or event.alt { return }
-  if button_for(event.code) is some(button) {
+  if event.ctrl or event.meta or event.alt { return }
+  if game.screen == :playing and button_for(event.code) is some(button) {
     event.prevent_default()
 
     // A key that was held through a pause may run again, but only a fresh press jumps.
@@ -23,11 +23,12 @@ pub fn key_down(event: KeyEvent) {
 }
 
 fn run_shortcut(event: KeyEvent) {
-  match event.key {
-    "Escape" => game.pause()
-    "r" | "R" => game.start(game.harvest)
-    "v" | "V" => game.show(:replay)
-    "m" | "M" => sound.toggle()
+  match (game.screen, event.key.lower_ascii()[..]) {
+    (:playing, "escape") => game.pause()
+    (:playing, "v") => game.show(:replay)
+    (:replay, "v" | "escape") if not game.current.is_over() => game.show(:playing)
+    (:playing | :replay, "r") => game.start(game.harvest)
+    (_, "m") => sound.toggle()
     else => return
   }
 

@@ -107,3 +107,22 @@ test "reaching the axle opens the replay, whose leaps can be stepped through" {
   tab.click("Next: Orange blossom")
   expect text_of(tab, ".advice strong").trim() == "Orange blossom." and seconds_played(tab) == 0.0
 }
+
+test "V goes back to an unfinished run, and R starts it over" {
+  (key, seconds) = each(("v", 3.0), ("r", 0.0))
+  tab = replay_one_jump()
+  tab.press(key)
+  expect seconds_played(tab) == seconds
+}
+
+test "after five minutes the beekeeper stops, and nothing is earned" {
+  set_time_limit(5m)
+  tab = open_game()
+  tab.resize(120, 120)
+  wait(302s)
+  tab.resize(400, 400)
+  expect text_of(tab, "h1") == "The beekeeper stopped, and lifted her out"
+  expect text_of(tab, "#moment").ends_with("/ 5:00.0")
+  expect text_of(tab, "header button") == "All drums|Start over"
+  expect tab.stored(:local, "scores") is none
+}

@@ -8,7 +8,17 @@ import ./speaker { Speaker, Tone }
 live setting = storage.slot("sound", true)
 pub live is_on = @setting.value
 
-pub fn toggle() { @setting.set(not @is_on) }
+pub fn toggle() {
+  @setting.set(not @is_on)
+  chirp()
+}
+
+// Some browsers allow sound only if it first plays during a click or a key press, as this does.
+pub fn chirp() {
+  if @is_on {
+    Speaker.play(Tone { from: 392.0, to: 523.0, seconds: 0.12, volume: 0.06 })
+  }
+}
 
 // Plays whatever happened in a run's latest tick.
 pub fn play_latest(played: Run) {

@@ -7,8 +7,9 @@ import ./pen { Pen, circle, fill, fill_circle, line, stroke }
 
 const colors: List<Literal> = ["#5ee7ff", "#ff7a90", "#8dff8a", "#c9a2ff", "#6fa8ff", "#4dffd2"]
 
-// Only this many leaps are drawn in full color, so that a long run doesn't turn into a tangle.
-const recent_leaps = 12
+// So that a long run doesn't turn into a tangle, older leaps fade and then go.
+const bright_leaps = 12
+const visible_leaps = 40
 
 pub fn leap_color(number: Int) -> Literal { colors[number % colors.size] }
 
@@ -16,10 +17,10 @@ pub fn leap_color(number: Int) -> Literal { colors[number % colors.size] }
 pub fn paint_trails(brush: Pen, scene: Scene, spans: [Span], viewpoint: Viewpoint) {
   wall = scene.run.level.wall
   current = latest(spans, scene.time) else return
-  for number, leap in spans[..current + 1] {
-    brush.global_alpha = if current - number < recent_leaps { 1.0 } else { 0.2 }
+  for number in max(current + 1 - visible_leaps, 0)..=current {
+    brush.global_alpha = if current - number < bright_leaps { 1.0 } else { 0.2 }
     width = wall / if number == current { 54.0 } else { 84.0 }
-    paint_leap(brush, scene, leap, viewpoint, width, leap_color(number))
+    paint_leap(brush, scene, spans[number], viewpoint, width, leap_color(number))
   }
 
   brush.global_alpha = 1
