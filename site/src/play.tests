@@ -1,5 +1,6 @@
-import test_tabs { wait }
+import test_tabs { BrowserTab, css, wait }
 import ./helpers { open_game, rgb_at, seconds_played, text_of }
+import ./rules/harvests { Harvest }
 
 with test_tabs
 
@@ -73,4 +74,60 @@ test "R starts over, but a browser's own shortcut is left alone" {
   expect seconds_played(tab) > 1.5
   tab.press("r")
   expect seconds_played(tab) == 0.0
+}
+
+// After five seconds at the start, the camera has settled 692 from the axle, at a unit to a pixel.
+fn settled_game() -> BrowserTab {
+  tab = open_game()
+  wait(4900ms)
+  tab.resize(800, 800)
+  wait(100ms)
+  tab
+}
+
+fn color_on_drum(tab: BrowserTab, radius: F64, angle: F64) -> (Int, Int, Int) {
+  rgb_at(tab, ".stage", 400.0 + radius * angle.sin(), 400.0 + radius * angle.cos() - 692.0)
+}
+
+// The spin is 1.033 by then.
+test "a cell is drawn empty just if the weight on it has passed its grip, and is counted so" {
+  tab = settled_game()
+  cells = Harvest.clover.level().cells
+  overhead = cells.filter(cell => cell.angle.abs() < 0.15 and 600 < cell.radius < 700)
+  drawn_empty = overhead.map(cell => color_on_drum(tab, F64(cell.radius), cell.angle).0 < 128)
+  expect drawn_empty == overhead.map(cell => 1.033 * 1.033 * F64(cell.radius) >= F64(cell.grip))
+  expect drawn_empty.has(true) and drawn_empty.has(false)
+
+  tab.press("v")
+  emptied = cells.count(cell => 1.033 * 1.033 * F64(cell.radius) >= F64(cell.grip))
+  expect text_of(tab, "#summary").ends_with("· {emptied} of {cells.size} cells emptied")
+}
+
+// She'd leave with 870 along the wall and 600 inward, and after 43 ticks be down on the comb that's
+// 742 out. By then she has gone 0.986 around, and the drum 0.741.
+test "a green ring marks where a jump would land, and she lands there" {
+  tab = settled_game()
+  expect color_on_drum(tab, 742.0 - 15.0, 0.245) == (0x7d, 0xff, 0xb0)
+  tab.press("space")
+  wait(1s)
+
+  // That's 742 / 842 of her first weight, in a spin that has grown from 1.020 to 1.036.
+  expect text_of(tab, "#weight") == "91%"
+}
+
+test "a grain of pollen is on the map until she gathers it, and is then counted" {
+  tab = settled_game()
+  half = tab.bounding_box(css(".map")).width / 2.0
+  (x, y) = (half + half * 268.0 / 930.0, half + half * 647.0 / 930.0)
+  expect rgb_at(tab, ".map", x, y) == (0xff, 0x8a, 0xd8) and text_of(tab, "#pollen") == "0 of 3"
+  tab.press("space")
+  wait(1s)
+  tab.key_down("right")
+  wait(700ms)
+  expect text_of(tab, "#pollen") == "1 of 3"
+}
+
+test "random clicks and keys break nothing" {
+  tab = open_game()
+  tab.run_random_steps(60)
 }

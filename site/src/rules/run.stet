@@ -61,6 +61,13 @@ pub fn Run.advance(edit self, controls: Controls) {
   claim every i in 0..@drops.size { (old @drops)[i] is none or @drops[i] == (old @drops)[i] }
   claim identical(@level, old @level)
 
+  // A bee who's in the air, isn't asked to flutter and has room ahead of her, coasts.
+  spec was = (old @frames)[old @frames.size - 1].bee
+  claim if not old @is_over() and not was.is_standing() and not controls.flutters {
+    is_blocked = not @level.is_open(@now().drum.place_of(was.flight.after(1).at))
+    is_blocked or @now().bee.motion == :coasting
+  }
+
   if @is_over() { return }
   var frame = @now().next(@level, controls)
   if @drops.any(drop => drop is some(loose) and splatters(loose, frame)) {

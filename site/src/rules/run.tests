@@ -1,6 +1,9 @@
+import random
 import ./bee { Heading, grooming_ticks }
 import ./comb { Comb, ring }
 import ./crank { Crank }
+import ./harvests { Harvest }
+import ./leaps
 import ./plane { Place }
 
 const brisk = Crank { first_spin: 1000, top_spin: 1200, stroke_seconds: 4 }
@@ -17,11 +20,7 @@ fn Run.hold(edit self, controls: Controls, ticks: Int) {
 
 type Ticks = Int where 1 <= it <= 60
 
-test "whatever the player does, the bee is never inside a comb or the wall" (
-  presses: List<(Controls, Ticks)>,
-) {
-  var run = Run(busy_drum())
-  for (controls, ticks) in presses { run.hold(controls, ticks) }
+fn expect_sound(run: Run) {
   for frame in run.frames {
     expect run.level.is_open(frame.bee.place)
     expect not frame.bee.is_standing() or run.level.has_floor(frame.bee.place)
@@ -30,6 +29,27 @@ test "whatever the player does, the bee is never inside a comb or the wall" (
     on_drum = frame.bee.place.vector().turned(frame.drum.angle)
     expect (on_drum - frame.bee.flight.at.vector()).length() < 0.01
   }
+}
+
+test "whatever the player does, the bee is never inside a comb or the wall" (
+  presses: List<(Controls, Ticks)>,
+) {
+  var run = Run(busy_drum())
+  for (controls, ticks) in presses { run.hold(controls, ticks) }
+  expect_sound(run)
+}
+
+test "a long bout of mashing keys never puts her inside a comb, or leaves her stuck in the air" {
+  var run = Run(each(Harvest.all).level())
+  var dice = random.new(each(1, 2, 3, 4))
+  while not run.is_over() {
+    heading = Heading.all[dice.below(3)]
+    controls = Controls { heading, jumps: dice.below(3) == 0, flutters: dice.below(4) == 0 }
+    run.hold(controls, 1 + dice.below(30))
+  }
+
+  expect_sound(run)
+  expect leaps.leaps(run).all(leap => leap.to - leap.from < 20 * ticks_per_second)
 }
 
 test "the forecast is just what happens, even while the crank reverses" {

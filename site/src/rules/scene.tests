@@ -39,3 +39,12 @@ test "a time outside the recording shows its nearest end" {
   expect scene.at(-5.0).bee(:room) == scene.bee(:room)
   expect scene.at(999.0).bee(:room) == scene.at(180.0).bee(:room)
 }
+
+test "a drop is drawn where the rules have it" {
+  quiet = quiet_run()
+  drop = quiet.drops[0] else panic("the cell should have emptied")
+  for tick in 50..130 {
+    drawn = Scene { run: quiet, time: F64(tick) }.drop(drop, :room)
+    expect (drawn - drop.spot_at(tick).vector()).length() < 1e-6
+  }
+}
