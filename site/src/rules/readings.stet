@@ -14,9 +14,11 @@ pub fn clock(ticks: Int) -> Text {
 }
 
 // Her weight, where 100 is what she weighs standing on the wall at the start of the first stroke.
+// In the air, it's what she'd weigh if she stood where she is.
 pub fn weight_percent(level: Level, now: Frame) -> Int {
   full = Drum { spin: level.crank.first_spin }.weight_at(level.start().radius)
-  weight = now.drum.weight_at(now.bee.place.radius, pace: now.bee.pace)
+  pace = if now.bee.is_standing() { now.bee.pace } else { 0.0 }
+  weight = now.drum.weight_at(now.bee.place.radius, pace: pace)
   (100.0 * weight / full).round().to_int_clamped()
 }
 

@@ -22,6 +22,12 @@ test "she weighs less near the axle, in a slow drum, and when she runs against t
   expect weight(-1000, 1000.0, -200.0) == 144
 }
 
+test "in the air, the pace that she jumped at no longer counts" {
+  place = Place { radius: 100.0, angle: 0.0 }
+  flying = Bee { ..Bee(plain), place, pace: -240.0, motion: :coasting }
+  expect weight_percent(plain, Frame { drum: Drum { spin: 1000 }, bee: flying }) == 10
+}
+
 test "the countdown never shows zero, and warns for its last two seconds" {
   (tick, seconds, warns) = each((0, 10, false), (479, 3, false), (480, 2, true), (599, 1, true))
   now = Frame { drum: Drum { tick: Size(tick) }, bee: Bee(plain) }
