@@ -10,7 +10,7 @@ import ./rules/scores { score_of }
 import ./sound
 
 // The game stays on the screen for this many ticks after it's over, and then the replay begins.
-const curtain_ticks = 80.0
+const curtain_ticks = 100.0
 
 pub type Screen = menu | playing | paused | replay | example
 

@@ -41,5 +41,6 @@ pub fn win_clover(tab: BrowserTab) {
   }
 
   tab.key_up("left")
+  expect text_of(tab, ".curtain strong") == "She's out!"
   wait(1500ms)
 }

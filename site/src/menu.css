@@ -130,3 +130,34 @@ canvas {
     font-size: 0.95rem;
   }
 }
+
+@media (height < 480px) and (width >= 700px) {
+  .menu {
+    padding-block: 0.6rem;
+  }
+
+  .words {
+    gap: 0.6rem;
+  }
+
+  h1 {
+    margin-bottom: 0.3rem;
+  }
+
+  em {
+    display: inline;
+  }
+
+  hgroup p {
+    font-size: 0.9rem;
+  }
+
+  .drums {
+    grid-template-columns: repeat(3, auto);
+  }
+
+  .drum {
+    gap: 0.4rem;
+    padding: 0.3rem 0.4rem;
+  }
+}

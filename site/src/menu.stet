@@ -9,6 +9,7 @@ import ./rules/flight { tick_seconds }
 import ./rules/harvests { Harvest }
 import ./rules/readings
 import ./rules/scene { Scene }
+import ./rules/scores { Score }
 
 pub view Menu() {
   <section class="menu">
@@ -29,6 +30,10 @@ pub view Menu() {
         </button>
         <button on.click={game.show(:example)}>"Watch a bee do it"</button>
       </div>
+      <small class="legend">
+        "Honors to earn:"
+        <Honors score={Score { ticks: 0, has_all_pollen: true, has_no_flutter: true }}/>
+      </small>
     </div>
     <Preview harvest={game.harvest} key={game.harvest}/>
   </section>

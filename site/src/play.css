@@ -28,6 +28,26 @@
   height: min(22vmin, 170px);
 }
 
+.curtain {
+  position: absolute;
+  inset: auto 0 18%;
+  margin: 0;
+  padding: 1rem;
+  font-size: 1.2rem;
+  text-align: center;
+  background: linear-gradient(to right, transparent, var(--panel) 30% 70%, transparent);
+}
+
+.curtain strong {
+  display: block;
+  color: var(--honey);
+  font: italic 700 clamp(2rem, 8vmin, 4rem) / 1.1 var(--font-heading);
+}
+
+label {
+  margin-top: 1rem;
+}
+
 .choices {
   display: grid;
   grid-template-columns: 1fr 1fr;

@@ -81,6 +81,14 @@ pub view Play() {
       <KeyList/>
     </aside>
     <Thumbs/>
+    if game.current.is_over() {
+      <p class="curtain" role="status">
+        <strong>
+          if game.current.is_won() { "She's out!" } else { "The crank stops." }
+        </strong>
+        "Now see it from above…"
+      </p>
+    }
     if game.screen == :paused { <Paused/> }
   </section>
 }

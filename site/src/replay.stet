@@ -125,8 +125,8 @@ view LeapMarks(spans: [Span], ticks: Int) {
 }
 
 table heading_for(viewpoint: Viewpoint) -> Str {
-  :drum => "Riding the drum"
-  :room => "From above"
+  :drum => "On the drum, her jumps curve"
+  :room => "From above, they're straight"
 }
 
 view Picture(recording: Run, harvest: Harvest, spans: [Span], time: F64, viewpoint: Viewpoint) {

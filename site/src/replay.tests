@@ -116,7 +116,7 @@ test "V goes back to an unfinished run, and R starts it over" {
 }
 
 test "after five minutes the beekeeper stops, and nothing is earned" {
-  set_time_limit(5m)
+  set_time_limit(10m)
   tab = open_game()
   tab.resize(120, 120)
   wait(302s)

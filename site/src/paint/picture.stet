@@ -44,6 +44,7 @@ pub fn paint_close_up(brush: Pen, camera: Camera, scene: Scene, harvest: Harvest
   middle = camera.middle()
   paint_extractor(brush, scene, :drum, harvest, point => (point - middle).length() < sight)
   paint_lights(brush, scene, :drum)
+  sparks.paint_puffs(brush, scene)
   honey.paint_drops(brush, scene, :drum, harvest, 9)
 }
 
@@ -99,7 +100,6 @@ fn paint_lights(brush: Pen, scene: Scene, viewpoint: Viewpoint) {
   on_drum(brush, scene, viewpoint, () => {
     drum.paint_axle(brush, scene.time)
     sparks.paint_pollen(brush, scene)
-    sparks.paint_puffs(brush, scene)
   })
 }
 

@@ -38,6 +38,7 @@ table puff_for(event: Event) -> Puff? {
   :bumped   => Puff { reach: 42.0, color: "#ffffff" }
   :gummed   => Puff { reach: 56.0, color: "#ffa014" }
   :gathered => Puff { reach: 96.0, color: pollen_color }
+  :escaped  => Puff { reach: 260.0, color: "#fff6d6" }
   else      => none
 }
 

@@ -16,7 +16,7 @@ pub table Harvest | title: Str       | hint: Str {
 
 pub fn Harvest.next(self) -> Harvest? { Harvest.all.get(Int(self) + 1) }
 
-// The weight at the wall ends up near 1,200 in every drum, so these grips let most of the outer
+// The weight at the wall ends up near 1,100 in every drum, so these grips let most of the outer
 // cells go, and few of the inner ones.
 pub fn Harvest.level(self) -> Level {
   layout = @layout()
