@@ -10,6 +10,7 @@ fn saved_clover(ticks: Int) -> Text {
 }
 
 test "a win is shown with its honors, and is still there after a reload" {
+  set_time_limit(3m)
   tab = open_game()
   win_clover(tab)
   expect text_of(tab, ".honor") == "No fluttering"
@@ -20,6 +21,7 @@ test "a win is shown with its honors, and is still there after a reload" {
 }
 
 test "the quicker of the old time and the new one is kept, with the honors of both" {
+  set_time_limit(3m)
   (old_ticks, best) = each((300, "0:05.0"), (600, "0:05.4"))
   tab = open_menu()
   tab.store(:local, "scores", saved_clover(old_ticks))

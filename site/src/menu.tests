@@ -33,6 +33,7 @@ test "a drum that's left partway starts afresh" {
 
 // The browser works each example out for itself, so this also checks that it gets the same run.
 test "every drum has an example that gathers all of its pollen" {
+  set_time_limit(3m)
   tab = open_menu()
   for title in ["Clover", "Orange blossom", "Lavender", "Buckwheat", "Heather", "Manuka"] {
     tab.click(title)

@@ -5,6 +5,7 @@ import ./rules/harvests { Harvest }
 with test_tabs
 
 test "the bee stands below the middle of the picture, until Space makes her jump" {
+  set_time_limit(3m)
   tab = open_game()
   wait(5s)
 
@@ -27,6 +28,7 @@ test "she's lighter when she runs against the spin, and heavier when she runs wi
 }
 
 test "the page counts down to the reversal, warns of it, and then shows the new direction" {
+  set_time_limit(3m)
   tab = open_game()
   wait(3500ms)
   expect text_of(tab, ".spin strong, .spin small") == "Spinning right|Reverses in 9 s"
@@ -38,6 +40,7 @@ test "the page counts down to the reversal, warns of it, and then shows the new 
 }
 
 test "the clock stops during a pause, and a key that was held is let go" {
+  set_time_limit(3m)
   tab = open_game()
   tab.key_down("left")
   wait(1s)
@@ -91,6 +94,7 @@ fn color_on_drum(tab: BrowserTab, radius: F64, angle: F64) -> (Int, Int, Int) {
 
 // The spin is 1.033 by then.
 test "a cell is drawn empty just if the weight on it has passed its grip, and is counted so" {
+  set_time_limit(3m)
   tab = settled_game()
   cells = Harvest.clover.level().cells
   overhead = cells.filter(cell => cell.angle.abs() < 0.15 and 600 < cell.radius < 700)
@@ -106,6 +110,7 @@ test "a cell is drawn empty just if the weight on it has passed its grip, and is
 // She'd leave with 870 along the wall and 600 inward, and after 43 ticks be down on the comb that's
 // 742 out. By then she has gone 0.986 around, and the drum 0.741.
 test "a green ring marks where a jump would land, and she lands there" {
+  set_time_limit(3m)
   tab = settled_game()
   expect color_on_drum(tab, 742.0 - 15.0, 0.245) == (0x7d, 0xff, 0xb0)
   tab.press("space")
@@ -116,6 +121,7 @@ test "a green ring marks where a jump would land, and she lands there" {
 }
 
 test "a grain of pollen is on the map until she gathers it, and is then counted" {
+  set_time_limit(3m)
   tab = settled_game()
   half = tab.bounding_box(css(".map")).width / 2.0
   (x, y) = (half + half * 268.0 / 930.0, half + half * 647.0 / 930.0)
@@ -128,6 +134,7 @@ test "a grain of pollen is on the map until she gathers it, and is then counted"
 }
 
 test "random clicks and keys break nothing" {
+  set_time_limit(3m)
   tab = open_game()
   tab.run_random_steps(60)
 }

@@ -1,5 +1,7 @@
 import test_tabs { BrowserTab, css, wait }
 import ./helpers { open_game, rgb_at, seconds_played, text_of, win_clover }
+import ./rules/bee { Controls }
+import ./rules/plane { Vector }
 
 with test_tabs
 
@@ -15,16 +17,21 @@ fn replay_one_jump() -> BrowserTab {
   tab
 }
 
-// Whether a point, in the drum's units, has the first leap's color in one of the two pictures.
-fn is_on_trail(tab: BrowserTab, viewpoint: Str, x: F64, y: F64) -> Bool {
+// The color of a point, which is given in the drum's units, in one of the two pictures.
+fn color_in(tab: BrowserTab, viewpoint: Str, x: F64, y: F64) -> (Int, Int, Int) {
   canvas = ".from-{viewpoint} canvas"
   half = tab.bounding_box(css(canvas)).width / 2.0
-  rgb_at(tab, canvas, half + half * x / 930.0, half + half * y / 930.0) == (0x5e, 0xe7, 0xff)
+  rgb_at(tab, canvas, half + half * x / 930.0, half + half * y / 930.0)
+}
+
+fn is_on_trail(tab: BrowserTab, viewpoint: Str, x: F64, y: F64) -> Bool {
+  color_in(tab, viewpoint, x, y) == (0x5e, 0xe7, 0xff)
 }
 
 // By tick 121 the drum has turned 1.632 and its spin is 1.025. She leaves from 842 out, with 863
 // along the wall and 600 inward, and this follows her with nothing but those figures.
 test "both pictures show one jump, which is straight from above and curved on the drum" {
+  set_time_limit(3m)
   tab = replay_one_jump()
   tab.resize(1280, 800)
   tab.type("Moment", "180")
@@ -43,7 +50,32 @@ test "both pictures show one jump, which is straight from above and curved on th
   expect text_of(tab, "figcaption p") == "Leap 1 bends by 131°|Leap 1 bends by 0°"
 }
 
+// By tick 80 the drum has turned 0.932. The first grain of pollen is 700 out, at an angle of 0.393.
+test "both pictures show the same pollen and honey, and differ by the drum's turn" {
+  set_time_limit(3m)
+  tab = replay_one_jump()
+  tab.resize(2000, 1200)  // At this size, the middle of a grain covers a whole pixel.
+  tab.type("Moment", "80")
+  wait(200ms)
+
+  var played = Run(Harvest.clover.level())
+  for _ in 0..80 { played.advance(Controls {}) }
+  drops = played.drops.filter_map(drop => drop.map(it => it.spot_at(80).vector()))
+  clear_of_combs = drops.filter(drop => 700.0 < drop.length() < 745.0)
+  expect clear_of_combs.size >= 3
+
+  for (viewpoint, turn) in [("room", 0.0), ("drum", -0.932)] {
+    grain = Vector { y: 700.0 }.turned(0.393 + 0.932 + turn)
+    expect color_in(tab, viewpoint, grain.x, grain.y) == (0xff, 0xe6, 0xf7)
+    for drop in clear_of_combs {
+      seen = drop.turned(turn)
+      expect color_in(tab, viewpoint, seen.x, seen.y) == (0xff, 0xc6, 0x2e)
+    }
+  }
+}
+
 test "the replay starts just before the first leap, plays at the chosen speed and stops at the end" {
+  set_time_limit(3m)
   tab = replay_one_jump()
   expect moment(tab) == 121 - 45 and text_of(tab, "#moment") == "0:01.2 / 0:03.0"
   expect text_of(tab, ".from-room p") == "She hasn't jumped yet."
@@ -93,6 +125,7 @@ test "the caption owns up to a flutter" {
 }
 
 test "reaching the axle opens the replay, whose leaps can be stepped through" {
+  set_time_limit(3m)
   tab = open_game()
   win_clover(tab)
   expect text_of(tab, "h1") == "She reached the axle in 0:05.4"

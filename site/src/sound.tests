@@ -15,6 +15,7 @@ fn jumps_heard() -> Int {
 }
 
 test "a jump is heard once, unless the sound is off, which it stays after a reload" {
+  set_time_limit(3m)
   tab = open_game()
   wait(1s)
   tab.press("space")

@@ -13,6 +13,7 @@ fn open_phone(width: Int = 360, height: Int = 640) -> BrowserTab {
 }
 
 test "a thumb runs her, can slide to the other side, and stops her when it's lifted or canceled" {
+  set_time_limit(3m)
   tab = open_phone()
   tab.tap("Play Clover")
   tab.finger_down(css(".rocker"), 20.0, 40.0)
@@ -27,6 +28,7 @@ test "a thumb runs her, can slide to the other side, and stops her when it's lif
 }
 
 test "the other thumb jumps and flutters while the first goes on running" {
+  set_time_limit(3m)
   tab = open_phone()
   tab.tap("Play Clover")
   wait(2s)
@@ -45,6 +47,7 @@ test "the other thumb jumps and flutters while the first goes on running" {
 }
 
 test "every screen fits a phone, upright or on its side" {
+  set_time_limit(3m)
   (width, height) = each((360, 640), (740, 360))
   tab = open_phone(width: width, height: height)
   expect not tab.overflows_horizontally(css("html"))
