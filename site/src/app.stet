@@ -1,3 +1,4 @@
+import widgets/tooltips
 import ./game
 import ./keys
 import ./menu { Menu }
@@ -15,5 +16,6 @@ view Page() {
       :replay => <Review/>
       :example => <Example/>
     }
+    <tooltips.Tooltips/>
   </main>
 }

@@ -1,7 +1,12 @@
 // The keyboard. The bee's keys go by their position, so that W, A and D suit any layout.
+import widgets/shortcuts { Command }
 import ./game
 import ./rules/pad { Button }
 import ./sound
+
+type Shortcut = pause | replay | carry_on | start_over | mute
+
+var listener = shortcuts.Listener()
 
 table button_for(code: Str) -> Button? {
   "ArrowLeft" or "KeyA"          => :left
@@ -23,16 +28,32 @@ pub fn key_down(event: KeyEvent) {
 }
 
 fn run_shortcut(event: KeyEvent) {
-  match (game.screen, event.key.lower_ascii()[..]) {
-    (:playing, "escape") => game.pause()
-    (:playing, "v") => game.show(:replay)
-    (:replay, "v" | "escape") if not game.current.is_over() => game.show(:playing)
-    (:playing | :replay, "r") => game.start(game.harvest)
-    (_, "m") => sound.toggle()
-    else => return
+  shortcut = @listener.press(event, commands_now()) else return
+  event.prevent_default()
+  match shortcut {
+    :pause => game.pause()
+    :replay => game.show(:replay)
+    :carry_on => game.show(:playing)
+    :start_over => game.start(game.harvest)
+    :mute => sound.toggle()
+  }
+}
+
+fn commands_now() -> List<Command<Shortcut>> {
+  var commands: List<Command<Shortcut>> = [Command { id: :mute, label: "Mute", keys: "m" }]
+  if game.screen is :playing | :replay {
+    commands.push(Command { id: :start_over, label: "Start over", keys: "r" })
   }
 
-  event.prevent_default()
+  if game.screen == :playing {
+    commands.push(Command { id: :pause, label: "Pause", keys: "escape" })
+    commands.push(Command { id: :replay, label: "Replay", keys: "v" })
+  } else if game.screen == :replay and not game.current.is_over() {
+    commands.push(Command { id: :carry_on, label: "Carry on", keys: "v" })
+    commands.push(Command { id: :carry_on, label: "Carry on", keys: "escape" })
+  }
+
+  commands
 }
 
 pub fn key_up(event: KeyEvent) {

@@ -86,7 +86,7 @@ label {
   color: var(--honey);
 }
 
-/* The thumbs' controls take the bottom of a touch screen, so the advice moves above or between them. */
+/* On a touch screen, the advice moves above the thumbs' controls, or between them. */
 @media (any-pointer: coarse) {
   .advice {
     padding-bottom: 7rem;

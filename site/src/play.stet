@@ -61,7 +61,8 @@ pub view Play() {
       <button
         class="icon"
         aria-label="Replay"
-        title="Replay from above"
+        data-tip="Replay from above"
+        data-tip-keys="V"
         on.click={game.show(:replay)}
       >
         <Icon name={icons.eye}/>

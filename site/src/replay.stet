@@ -69,6 +69,7 @@ pub view Replay(recording: Run, harvest: Harvest) {
       <button
         class="icon"
         aria-label="Previous leap"
+        data-tip="Previous leap"
         disabled={(@current else 0) == 0}
         on.click={go_to_leap(max((@current else 0) - 1, 0))}
       >
@@ -84,6 +85,7 @@ pub view Replay(recording: Run, harvest: Harvest) {
       <button
         class="icon"
         aria-label="Next leap"
+        data-tip="Next leap"
         disabled={@next >= @spans.size}
         on.click={if @next < @spans.size { go_to_leap(@next) }}
       >

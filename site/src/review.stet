@@ -20,7 +20,8 @@ fn headline(played: Run) -> Text {
 
 fn summary(played: Run) -> Text {
   emptied = played.drops.count(drop => drop is not none)
-  "{played.now().pollen.size} of {pollen_count} pollen · {emptied} of {played.drops.size} cells emptied"
+  gathered = played.now().pollen.size
+  "{gathered} of {pollen_count} pollen · {emptied} of {played.drops.size} cells emptied"
 }
 
 pub view Review() {
