@@ -41,12 +41,15 @@ fn run_shortcut(event: KeyEvent) {
 
 fn commands_now() -> List<Command<Shortcut>> {
   var commands: List<Command<Shortcut>> = [Command { id: :mute, label: "Mute", keys: "m" }]
-  if game.screen is :playing | :replay {
+  if game.screen is :playing | :paused | :replay {
     commands.push(Command { id: :start_over, label: "Start over", keys: "r" })
   }
 
   if game.screen == :playing {
     commands.push(Command { id: :pause, label: "Pause", keys: "escape" })
+  }
+
+  if game.screen is :playing | :paused {
     commands.push(Command { id: :replay, label: "Replay", keys: "v" })
   } else if game.screen == :replay and not game.current.is_over() {
     commands.push(Command { id: :carry_on, label: "Carry on", keys: "v" })

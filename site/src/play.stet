@@ -94,8 +94,14 @@ pub view Play() {
   </section>
 }
 
+// A key press never leaves a dialog, so this one has to listen for the shortcuts that it lists.
 view Paused() {
-  <dialog.Dialog class="paused" aria-label="Paused" on.close={game.show(:playing)}>
+  <dialog.Dialog
+    class="paused"
+    on.keydown={keys.key_down(event)}
+    aria-label="Paused"
+    on.close={game.show(:playing)}
+  >
     <h2>"Paused"</h2>
     <p>"Get her to the glowing axle. For honors, gather all the pollen, or never flutter."</p>
     <KeyList/>

@@ -70,6 +70,20 @@ test "Escape also ends a pause" {
   expect not tab.is_visible("Carry on")
 }
 
+test "the shortcuts that a pause lists work during it" {
+  tab = open_game()
+  wait(1s)
+  tab.press("escape")
+  tab.press("m")
+  expect not tab.is_checked("Sound")
+  tab.press("r")
+  expect not tab.is_visible("Paused") and seconds_played(tab) == 0.0
+  tab.press("escape")
+  expect tab.is_visible("Paused")
+  tab.press("v")
+  expect text_of(tab, "h1") == "Her run so far"
+}
+
 test "R starts over, but a browser's own shortcut is left alone" {
   tab = open_game()
   wait(2s)
