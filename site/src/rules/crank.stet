@@ -25,6 +25,13 @@ pub fn Crank.ticks_to_reversal(self, tick: Size) -> Int { @stroke_ticks() - tick
 pub fn Crank.spin_at(self, tick: Size) -> Int {
   claim -@top_spin <= result <= @top_spin
 
+  // Strokes go counterclockwise and clockwise by turns. Each starts from rest, and between its
+  // ramps it's at least as fast as the first spin.
+  spec length = @stroke_seconds * ticks_per_second
+  claim if tick / length % 2 == 0 { result >= 0 } else { result <= 0 }
+  claim if tick % length == 0 { result == 0 }
+  claim if ramp_ticks <= tick % length <= length - ramp_ticks { result.abs() >= @first_spin }
+
   extra = (@top_spin - @first_spin) * min(tick, full_effort_tick) / full_effort_tick
   ramp = min(min(tick % @stroke_ticks(), @ticks_to_reversal(tick)), ramp_ticks)
   @direction_at(tick) * ((@first_spin + extra) * ramp / ramp_ticks)
@@ -36,8 +43,18 @@ pub data Drum { tick: Size = 0, angle: F64 = 0.0, spin: Int = 0 }
 pub fn Drum.radians_a_second(self) -> F64 { F64(@spin) / 1000.0 }
 
 pub fn Drum.next(self, crank: Crank) -> Drum {
+  claim is_cranked(crank, self, result)
+
   tick = @tick + 1
   Drum { tick, angle: @angle + @radians_a_second() * tick_seconds, spin: crank.spin_at(tick) }
+}
+
+// Whether `after` is the drum one tick later. It has turned by the spin that it had, and now has
+// the spin that the crank gives it.
+pub spec fn is_cranked(crank: Crank, before: Drum, after: Drum) -> Bool {
+  after.tick == before.tick + 1
+    and after.spin == crank.spin_at(after.tick)
+    and identical(after.angle, before.angle + F64(before.spin) / 1000.0 * tick_seconds)
 }
 
 // How hard the spin presses outward at some distance from the axle, in units a second squared.

@@ -14,6 +14,15 @@ test "the drum never jerks" (tick: u16) {
   expect (crank.spin_at(Int(tick) + 1) - crank.spin_at(tick)).abs() <= 25
 }
 
+// The ramp up turns it as far as 24.5 ticks at full spin would, and the ramp down as far as 25.5.
+test "a clockwise stroke unwinds the counterclockwise one before it" {
+  steady = Crank { first_spin: 1200, top_spin: 1200, stroke_seconds: 10 }
+  (ticks, at_full_spin) = each((300, 274.5), (600, 550.0), (900, 275.5), (1200, 0.0))
+  var drum = Drum {}
+  for _ in 0..ticks { drum = drum.next(steady) }
+  expect drum.angle.is_near(1.2 * at_full_spin / 60.0, 1e-9)
+}
+
 test "weight fades toward the axle, whichever way the drum turns" {
   drum = Drum { spin: each(2000, -2000) }
   expect [800.0, 200.0, 0.0].map(radius => drum.weight_at(radius)) == [3200.0, 800.0, 0.0]

@@ -1,6 +1,6 @@
 // One tick of a run: where the drum and the bee are, and what she has gathered.
 import ./bee { Bee, Controls, Heading }
-import ./crank { Drum }
+import ./crank { Drum, is_cranked }
 import ./flight { is_continued }
 import ./level { Level }
 
@@ -12,7 +12,7 @@ pub data Frame { drum: Drum, bee: Bee, pollen: List<Int> = [] }
 pub fn Frame.first(level: Level) -> Frame { Frame { drum: Drum {}, bee: Bee(level) } }
 
 pub fn Frame.next(self, level: Level, controls: Controls) -> Frame {
-  claim follows(self, result)
+  claim follows(level, self, result)
 
   drum = @drum.next(level.crank)
   bee = @bee.next(level, drum, controls)
@@ -20,8 +20,8 @@ pub fn Frame.next(self, level: Level, controls: Controls) -> Frame {
 }
 
 // What always holds between one frame and the next.
-pub spec fn follows(before: Frame, after: Frame) -> Bool {
-  after.drum.tick == before.drum.tick + 1
+pub spec fn follows(level: Level, before: Frame, after: Frame) -> Bool {
+  is_cranked(level.crank, before.drum, after.drum)
     and (after.bee.motion != :coasting or is_continued(before.bee.flight, after.bee.flight, 1))
 }
 
