@@ -2,7 +2,7 @@
 import random
 import ./comb { Comb }
 import ./crank { Drum }
-import ./flight { Flight, Spot, is_continued }
+import ./flight { Flight, Spot, is_continued, tick_seconds }
 import ./plane { Place, Vector }
 
 // The radius is a whole number, so that the rule for emptying is exact. The grip is the weight
@@ -13,7 +13,14 @@ pub fn Cell.place(self) -> Place { Place { radius: F64(@radius), angle: @angle }
 
 // Weight is spin squared times distance. The spin is in thousandths, so its square is in
 // millionths.
-pub fn Cell.gives_way(self, spin: Int) -> Bool { spin * spin * @radius >= @grip * 1_000_000 }
+pub fn Cell.gives_way(self, spin: Int) -> Bool {
+  claim result == (spin.abs() * spin.abs() * @radius >= @grip * 1000 * 1000)
+
+  // Honey that grips at all stays put in a drum that has stopped, and at the axle.
+  claim if @grip > 0 and (spin == 0 or @radius == 0) { not result }
+
+  spin * spin * @radius >= @grip * 1_000_000
+}
 
 // A cell's grip doesn't depend on where it is, so the outer cells tend to empty first.
 pub fn fill(combs: [Comb], weakest: Int, strongest: Int) -> List<Cell> {
@@ -48,17 +55,33 @@ pub fn shake(cells: [Cell], edit drops: List<Drop?>, drum: Drum) {
   claim drops.size == cells.size
   claim every i in 0..cells.size {
     if (old drops)[i] is none and cells[i].gives_way(drum.spin) {
-      drops[i] is some(drop) and drop.tick == drum.tick
+      drops[i] is some(drop) and is_thrown(cells[i], drum, drop)
     } else {
       drops[i] == (old drops)[i]
     }
   }
 
   for i, cell in cells {
-    if drops[i] is none and cell.gives_way(drum.spin) {
-      drops[i] = Drop { tick: drum.tick, flight: drum.launch(cell.place(), Vector {}) }
-    }
+    if drops[i] is none and cell.gives_way(drum.spin) { drops[i] = cell.throw(drum) }
   }
+}
+
+fn Cell.throw(self, drum: Drum) -> Drop {
+  claim is_thrown(self, drum, result)
+
+  Drop { tick: drum.tick, flight: drum.launch(@place(), Vector {}) }
+}
+
+// Whether the drop left that cell at that tick. It starts where the drum has carried the cell, with
+// the cell's own velocity. That's along the tangent, and is reversed by a clockwise spin.
+pub spec fn is_thrown(cell: Cell, drum: Drum, drop: Drop) -> Bool {
+  (radius, angle) = (F64(cell.radius), cell.angle + drum.angle)
+
+  // Adding zero turns -0.0 into 0.0, as `launch` does, and the prover tells those two apart.
+  velocity = Vector { x: 0.0 + F64(drum.spin) / 1000.0 * radius }.turned(angle)
+  drop.tick == drum.tick
+    and drop.flight.at == Spot.nearest(Vector { y: radius }.turned(angle))
+    and drop.flight.stride == Spot.nearest(velocity * tick_seconds)
 }
 
 // If a cell empties, so does any that's no nearer the axle and grips no harder, at any spin that's

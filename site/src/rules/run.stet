@@ -3,7 +3,7 @@ import ./bee { Controls }
 import ./comb { bee_radius }
 import ./flight { is_continued, ticks_per_second }
 import ./frame { Frame, follows }
-import ./honey { Cell, Drop }
+import ./honey { Cell, Drop, is_thrown }
 import ./level { Level }
 
 // The beekeeper stops after five minutes, which also keeps a recording to a few megabytes.
@@ -22,14 +22,15 @@ pub type Run {
   claim @drops.size == @level.cells.size
   claim every i in 0..@drops.size { left_on_time(@level.cells[i], @drops[i], @frames) }
 
-// A cell is full until the first tick whose spin is strong enough, and its drop leaves at that
-// tick.
+// A cell is full until the first tick whose spin is strong enough, and its drop leaves from it
+// at that tick.
 spec fn left_on_time(cell: Cell, drop: Drop?, frames: [Frame]) -> Bool {
   match drop {
     none => held_until(cell, frames.size, frames)
     some(loose) => loose.tick < frames.size
       and held_until(cell, loose.tick, frames)
       and cell.gives_way(frames[loose.tick].drum.spin)
+      and is_thrown(cell, frames[loose.tick].drum, loose)
   }
 }
 
