@@ -10,8 +10,17 @@ pub data Span { from: Int, to: Int }
 // Each leap goes from the tick when she left her feet to the tick when she landed, or else to the
 // end of the recording.
 pub fn leaps(run: Run) -> List<Span> {
+  claim every leap in result { is_leap(run, leap, run.ticks()) }
+  claim are_apart(result)
+  claim has_all_flight(run, result, run.ticks())
+
   var found = List<Span>()
   for tick in 1..run.frames.size {
+    invariant every leap in found { is_leap(run, leap, tick - 1) }
+    invariant run.frames[tick - 1].bee.is_standing() or found.last()?.to == tick - 1
+    invariant every i in 0..found.size - 1 { found[i].to < tick - 1 }
+    invariant has_all_flight(run, found, tick - 1)
+
     if not run.frames[tick - 1].bee.is_standing() and not found.is_empty() {
       found[found.size - 1].to = tick
     } else if not run.frames[tick].bee.is_standing() {
@@ -20,6 +29,27 @@ pub fn leaps(run: Run) -> List<Span> {
   }
 
   found
+}
+
+// Whether that's one whole leap, in the part of the recording that ends at the tick `end`.
+spec fn is_leap(run: Run, leap: Span, end: Int) -> Bool {
+  1 <= leap.from <= leap.to <= end < run.frames.size
+    and run.frames[leap.from - 1].bee.is_standing()
+    and not run.frames[leap.from].bee.is_standing()
+    and (every tick in leap.from..leap.to { not run.frames[tick].bee.is_standing() })
+    and (leap.to == end or run.frames[leap.to].bee.is_standing())
+}
+
+// Whether none of her time in the air is left out, up to the tick `end`.
+spec fn has_all_flight(run: Run, spans: [Span], end: Int) -> Bool {
+  every tick in 0..min(end + 1, run.frames.size) {
+    run.frames[tick].bee.is_standing() or any leap in spans { leap.from <= tick <= leap.to }
+  }
+}
+
+// Whether the spans are in order, and none touches the next.
+spec fn are_apart(spans: [Span]) -> Bool {
+  every i in 1..spans.size { spans[i - 1].to < spans[i].from }
 }
 
 // The position in the list of the latest leap that had begun by a time.
@@ -37,6 +67,13 @@ pub fn stretches(run: Run, leap: Span, motion: Motion) -> List<Span> {
       and every tick in span.from + 1..=span.to { run.frames[tick].bee.motion == motion }
   }
 
+  // No such tick is left out, and no stretch is cut in two. Either would hide some of a bend.
+  claim every tick in leap.from + 1..=leap.to {
+    run.frames[tick].bee.motion != motion or any span in result { span.from < tick <= span.to }
+  }
+
+  claim are_apart(result)
+
   var found = List<Span>()
   for tick in leap.from + 1..=leap.to {
     if run.frames[tick].bee.motion != motion { continue }
@@ -52,6 +89,14 @@ pub fn stretches(run: Run, leap: Span, motion: Motion) -> List<Span> {
 
 // Where she was at each tick of a span, up to the scene's time.
 pub fn path(scene: Scene, span: Span, viewpoint: Viewpoint) -> List<Vector> {
+  spec ticks = max(min(span.to, scene.tick()) + 1 - span.from, 0)
+  claim ticks <= result.size <= ticks + 1
+  claim every i in 0..ticks {
+    identical(result[i], scene.at(F64(span.from + i)).bee(viewpoint))
+  }
+
+  claim if result.size > ticks { identical(result[ticks], scene.bee(viewpoint)) }
+
   var points = List<Vector>()
   for tick in span.from..=min(span.to, scene.tick()) {
     points.push(scene.at(F64(tick)).bee(viewpoint))

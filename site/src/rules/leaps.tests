@@ -49,6 +49,24 @@ test "a jump is a hairpin on the drum" {
   expect bend(two_jumps(230), Span { from: 60, to: 113 }, :drum).is_near(164.0, 1.5)
 }
 
+test "a jump in a clockwise stroke bends as much, though it's the mirror image" {
+  reversing = Crank { first_spin: 1000, top_spin: 1000, stroke_seconds: 4 }
+  var played = Run(Level { wall: 1018.0, crank: reversing })
+  for tick in 1..=360 { played.advance(Controls { jumps: tick == 300 }) }
+  leap = Span { from: 300, to: 353 }
+  expect leaps(played) == [leap]
+  expect bend(played, leap, :drum).is_near(164.0, 1.5) and bend(played, leap, :room) < 0.01
+}
+
+test "a leap's bend adds up its coasting on both sides of a flutter" {
+  played = two_jumps(230)
+  [whole, before, after] = [(200, 230), (200, 210), (220, 230)].map(((from, to)) => {
+    bend(played, Span { from, to }, :drum)
+  }) else panic("there are three spans")
+
+  expect before > 5.0 and after > 5.0 and whole.is_near(before + after, 1e-6)
+}
+
 type Ticks = Int where 1 <= it <= 90
 
 test "whatever the player does, no leap bends at all in the room" (

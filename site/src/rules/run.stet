@@ -18,6 +18,7 @@ pub type Run {
   claim 1 <= @frames.size <= last_tick + 1
   claim every tick in 0..@frames.size { @frames[tick].drum.tick == tick }
   claim @frames[0].drum.angle == 0.0 and @frames[0].drum.spin == 0
+  claim @frames[0].bee.is_standing()
   claim every tick in 1..@frames.size { follows(@level, @frames[tick - 1], @frames[tick]) }
   claim @drops.size == @level.cells.size
   claim every i in 0..@drops.size { left_on_time(@level.cells[i], @drops[i], @frames) }
