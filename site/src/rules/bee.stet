@@ -41,6 +41,8 @@ pub data Bee {
   place: Place,
   flight: Flight,
   motion: Motion = :walking,
+  // This is true even if the flutter ended in a bump or a landing, which is then her motion.
+  is_fluttering: Bool = false,
   // How fast she's running to her right, over whatever she stands on.
   pace: F64 = 0.0,
   faces_left: Bool = false,
@@ -61,21 +63,31 @@ pub fn Bee.gummed(self) -> Bee { Bee { ..self, strength: 0, gum: grooming_ticks 
 
 // The bee one tick later, when the drum has turned to `drum`.
 pub fn Bee.next(self, level: Level, drum: Drum, controls: Controls) -> Bee {
-  // Coasting means going straight on, at the same speed.
-  claim if result.motion == :coasting { is_continued(@flight, result.flight, 1) }
+  claim keeps_straight(level, drum, self, result)
 
-  // In the air, nothing but a flutter or a collision stops her from coasting. The arrow keys don't.
-  spec is_clear = level.is_open(drum.place_of(@flight.after(1).at))
-  claim if not @is_standing() and not controls.flutters and is_clear { result.motion == :coasting }
+  // She flutters only when she's asked to. It always tires her, and nothing else that she does can.
+  claim if result.is_fluttering { controls.flutters }
+  claim result.is_fluttering == (result.strength < @strength)
 
-  // She flutters only when she's asked to, and it always tires her.
-  claim if result.motion == :fluttering { controls.flutters and result.strength < @strength }
-
-  var bee = self
+  var bee = Bee { ..self, is_fluttering: false }
   if controls.heading != :still { bee.faces_left = controls.heading == :left }
   bee.rest(controls)
   if @is_standing() { bee.run(level, drum, controls) } else { bee.fly(level, drum, controls) }
   bee
+}
+
+// Coasting means going straight on, at the same speed. In the air, nothing but a flutter or a
+// collision stops her from coasting. The arrow keys don't, and nor does asking tired wings to beat.
+pub spec fn keeps_straight(level: Level, drum: Drum, before: Bee, after: Bee) -> Bool {
+  must_coast =
+    not before.is_standing() and not after.is_fluttering and has_room_ahead(level, drum, before)
+  (not must_coast or after.motion == :coasting)
+    and (after.motion != :coasting or is_continued(before.flight, after.flight, 1))
+    and (after.motion != :fluttering or after.is_fluttering)
+}
+
+pub spec fn has_room_ahead(level: Level, drum: Drum, bee: Bee) -> Bool {
+  level.is_open(drum.place_of(bee.flight.after(1).at))
 }
 
 // Her wings recover quickly while she stands. They recover slowly in the air too, so that she's
@@ -124,6 +136,7 @@ fn Bee.flutter(edit self, heading: Heading) {
   @flight = @flight.pushed(thrust.turned(@flight.at.vector().angle()) * tick_seconds)
   @strength -= flutter_cost
   @motion = :fluttering
+  @is_fluttering = true
 }
 
 fn Bee.hit(edit self, contact: Contact, drum: Drum) {

@@ -1,7 +1,6 @@
 // One tick of a run: where the drum and the bee are, and what she has gathered.
-import ./bee { Bee, Controls, Heading }
+import ./bee { Bee, Controls, Heading, keeps_straight }
 import ./crank { Drum, is_cranked }
-import ./flight { is_continued }
 import ./level { Level }
 
 const pollen_reach = 44.0
@@ -22,7 +21,7 @@ pub fn Frame.next(self, level: Level, controls: Controls) -> Frame {
 // What always holds between one frame and the next.
 pub spec fn follows(level: Level, before: Frame, after: Frame) -> Bool {
   is_cranked(level.crank, before.drum, after.drum)
-    and (after.bee.motion != :coasting or is_continued(before.bee.flight, after.bee.flight, 1))
+    and keeps_straight(level, after.drum, before.bee, after.bee)
 }
 
 fn gather(level: Level, bee: Bee, take carried: List<Int>) -> List<Int> {

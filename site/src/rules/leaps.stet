@@ -87,6 +87,11 @@ pub fn stretches(run: Run, leap: Span, motion: Motion) -> List<Span> {
   found
 }
 
+// Unlike her stretches of fluttering, this counts a flutter that ended in a bump or a landing.
+pub fn has_flutter(run: Run, leap: Span) -> Bool {
+  run.frames[leap.from..leap.to + 1].any(frame => frame.bee.is_fluttering)
+}
+
 // Where she was at each tick of a span, up to the scene's time.
 pub fn path(scene: Scene, span: Span, viewpoint: Viewpoint) -> List<Vector> {
   spec ticks = max(min(span.to, scene.tick()) + 1 - span.from, 0)

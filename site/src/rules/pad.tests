@@ -1,5 +1,7 @@
 import ./bee { Motion }
 import ./crank { Crank }
+import ./harvests { Harvest }
+import ./leaps
 import ./run { Run }
 
 // In this drum a standing jump lands 53 ticks after it leaves.
@@ -44,6 +46,17 @@ test "a press just before she lands is a jump" {
   player.hold_jump(49)
   player.hold_jump(20)
   expect player.count(:jumping) == 2 and player.count(:fluttering) == 0
+}
+
+test "a tap that flutters her straight into a comb still counts as fluttering" {
+  var player = Player { run: Run(Harvest.clover.level()) }
+  player.pad.press("a", :left)
+  player.wait(180)
+  player.hold_jump(19)
+  player.hold_jump(1)
+  expect player.run.now().bee.motion == :bumping and player.count(:fluttering) == 0
+  expect player.run.has_fluttered()
+  expect leaps.leaps(player.run).map(leap => leaps.has_flutter(player.run, leap)) == [true]
 }
 
 test "the later of left and right wins, and the earlier takes over when it's let go" {

@@ -1,5 +1,5 @@
 // A run is its own recording. Playing adds a frame to it, and every picture is drawn from it.
-import ./bee { Controls }
+import ./bee { Controls, has_room_ahead }
 import ./comb { bee_radius }
 import ./flight { is_continued, ticks_per_second }
 import ./frame { Frame, follows }
@@ -54,7 +54,7 @@ pub fn Run.is_won(self) -> Bool { @now().bee.is_at_axle() }
 
 pub fn Run.is_over(self) -> Bool { @is_won() or @ticks() == last_tick }
 
-pub fn Run.has_fluttered(self) -> Bool { @frames.any(frame => frame.bee.motion == :fluttering) }
+pub fn Run.has_fluttered(self) -> Bool { @frames.any(frame => frame.bee.is_fluttering) }
 
 // Plays one more tick, unless the run is over.
 pub fn Run.advance(edit self, controls: Controls) {
@@ -63,6 +63,9 @@ pub fn Run.advance(edit self, controls: Controls) {
   claim every tick in 0..old @frames.size { identical(@frames[tick], (old @frames)[tick]) }
   claim every i in 0..@drops.size { (old @drops)[i] is none or @drops[i] == (old @drops)[i] }
   claim identical(@level, old @level)
+
+  // No flutter is recorded that wasn't asked for.
+  claim if not old @is_over() and @now().bee.is_fluttering { controls.flutters }
 
   // A bee who's in the air, isn't asked to flutter and has room ahead of her, coasts.
   spec was = (old @frames)[old @frames.size - 1].bee
@@ -96,4 +99,19 @@ pub proof fn coasting_is_straight(run: Run, from: Int, to: Int) {
   claim is_continued(run.frames[from].bee.flight, run.frames[to].bee.flight, to - from)
 
   if to > from { coasting_is_straight(run, from, to - 1) }
+}
+
+// Once she's in the air, she keeps to one line until she flutters or something is in her way,
+// whatever the crank, the arrow keys and the loose honey do.
+pub proof fn flight_is_straight_without_flutter(run: Run, from: Int, to: Int) {
+  require 0 <= from <= to < run.frames.size, not run.frames[from].bee.is_standing()
+  require every tick in from + 1..=to {
+    not run.frames[tick].bee.is_fluttering
+      and has_room_ahead(run.level, run.frames[tick].drum, run.frames[tick - 1].bee)
+  }
+
+  claim not run.frames[to].bee.is_standing()
+  claim is_continued(run.frames[from].bee.flight, run.frames[to].bee.flight, to - from)
+
+  if to > from { flight_is_straight_without_flutter(run, from, to - 1) }
 }
