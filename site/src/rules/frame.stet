@@ -12,6 +12,7 @@ pub fn Frame.first(level: Level) -> Frame { Frame { drum: Drum {}, bee: Bee(leve
 
 pub fn Frame.next(self, level: Level, controls: Controls) -> Frame {
   claim follows(level, self, result)
+  claim if are_grains_of(level, @pollen) { are_grains_of(level, result.pollen) }
 
   drum = @drum.next(level.crank)
   bee = @bee.next(level, drum, controls)
@@ -24,7 +25,16 @@ pub spec fn follows(level: Level, before: Frame, after: Frame) -> Bool {
     and keeps_straight(level, after.drum, before.bee, after.bee)
 }
 
+// Whether each of these is one of the level's grains, and none is counted twice.
+pub spec fn are_grains_of(level: Level, carried: [Int]) -> Bool {
+  every i, grain in carried {
+    0 <= grain < level.pollen.size and every earlier in 0..i { carried[earlier] != grain }
+  }
+}
+
 fn gather(level: Level, bee: Bee, take carried: List<Int>) -> List<Int> {
+  claim if are_grains_of(level, old carried) { are_grains_of(level, result) }
+
   for i, grain in level.pollen {
     is_near = (grain.vector() - bee.place.vector()).length() <= pollen_reach
     if is_near and not carried.has(i) { carried.push(i) }

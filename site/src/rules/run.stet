@@ -2,7 +2,7 @@
 import ./bee { Controls, has_room_ahead }
 import ./comb { bee_radius }
 import ./flight { is_continued, ticks_per_second }
-import ./frame { Frame, follows }
+import ./frame { Frame, are_grains_of, follows }
 import ./honey { Cell, Drop, is_thrown }
 import ./level { Level }
 
@@ -20,6 +20,8 @@ pub type Run {
   claim @frames[0].drum.angle == 0.0 and @frames[0].drum.spin == 0
   claim @frames[0].bee.is_standing()
   claim every tick in 1..@frames.size { follows(@level, @frames[tick - 1], @frames[tick]) }
+  claim every tick in 0..@frames.size - 1 { not @frames[tick].bee.is_at_axle() }
+  claim are_grains_of(@level, @frames[@frames.size - 1].pollen)
   claim @drops.size == @level.cells.size
   claim every i in 0..@drops.size { left_on_time(@level.cells[i], @drops[i], @frames) }
 

@@ -11,6 +11,19 @@ pub Score is Json
 pub fn score_of(run: Run) -> Score? {
   claim (result is none) == not run.is_won()
 
+  // The time is the first tick at which she was at the axle.
+  claim if result is some(score) {
+    every tick, frame in run.frames { frame.bee.is_at_axle() == (tick == score.ticks) }
+  }
+
+  claim if result is some(score) {
+    score.has_no_flutter == every frame in run.frames { not frame.bee.is_fluttering }
+  }
+
+  claim if result is some(score) and run.level.pollen.size == pollen_count {
+    score.has_all_pollen == every grain in 0..pollen_count { run.now().pollen.has(grain) }
+  }
+
   if not run.is_won() { return none }
   Score {
     ticks: Size(run.ticks()),
