@@ -1,0 +1,188 @@
+// Reads the replay's two pictures back, and compares them with the recording. The positions here
+// are worked out from the frames, and not by the Scene that the painters use.
+import math { tau }
+import test_tabs { BrowserTab, css, wait }
+import ./helpers { open_menu, rgb_at }
+import ./rules/examples { example }
+import ./rules/harvests { Harvest }
+import ./rules/leaps { leaps, stretches }
+import ./rules/plane { Vector }
+import ./rules/run { Run }
+import ./rules/scene { Viewpoint }
+
+with test_tabs
+
+type Color = (Int, Int, Int)
+
+const white: Color = (0xff, 0xff, 0xff)
+const fur: Color = (0xff, 0xd2, 0x3c)
+
+const leap_colors: List<Color> = [
+  (0x5e, 0xe7, 0xff), (0xff, 0x7a, 0x90), (0x8d, 0xff, 0x8a), (0xc9, 0xa2, 0xff),
+  (0x6f, 0xa8, 0xff), (0x4d, 0xff, 0xd2),
+]
+
+// No part of the bee, or of the bar over her head, is further than this from her middle.
+const bee_reach = 90.0
+
+// One of the two pictures, stopped at a tick. Its points are in the drum's units.
+data Picture { tab: BrowserTab, played: read Run, tick: Int, viewpoint: Viewpoint, half: F64 }
+
+// This drum reverses every five seconds, so its example has leaps and drops in both directions.
+fn open_orange_example() -> BrowserTab {
+  tab = open_menu()
+  tab.click("Orange blossom")
+  tab.click("Watch a bee do it")
+  tab
+}
+
+// Stops the replay at a tick, with its pictures as large as they get.
+fn pictures_at(tab: BrowserTab, played: Run, tick: Int) -> List<Picture> {
+  tab.type("Moment", "{tick}")
+  tab.resize(1800, 1100)
+  wait(200ms)
+  half = tab.bounding_box(css(".from-room canvas")).width / 2.0
+  Viewpoint.all.map(viewpoint => Picture { tab, played, tick, viewpoint, half })
+}
+
+fn Picture.color_at(self, point: Vector) -> Color {
+  pixel = Vector { x: @half, y: @half } + point * (@half / (@played.level.wall + 70.0))
+  rgb_at(@tab, ".from-{@viewpoint.name} canvas", pixel.x, pixel.y)
+}
+
+// Where the picture should have something that was at a point in the room at some tick.
+fn Picture.from_room(self, point: Vector, tick: Int) -> Vector {
+  if @viewpoint == :room { point } else { point.turned(-@played.frames[tick].drum.angle) }
+}
+
+fn Picture.bee_at(self, tick: Int) -> Vector {
+  @from_room(@played.frames[tick].bee.flight.at.vector(), tick)
+}
+
+fn Picture.is_behind_bee(self, point: Vector) -> Bool {
+  (point - @bee_at(@tick)).length() < bee_reach
+}
+
+// Whether she has passed within some distance of a point, in the air.
+fn Picture.is_near_trail(self, point: Vector, distance: F64) -> Bool {
+  @played.frames[..@tick + 1].any(frame => {
+    frame.bee.motion != :walking and (point - @bee_at(frame.drum.tick)).length() < distance
+  })
+}
+
+// Whether a point has nothing over it but what's thin, which is the ruler or a drop's tail.
+fn Picture.is_uncovered(self, point: Vector) -> Bool {
+  not @is_behind_bee(point) and not @is_near_trail(point, 45.0)
+}
+
+// Whether the drum's dark floor is all that's under a point.
+fn Picture.is_over_floor(self, point: Vector) -> Bool {
+  turn = if @viewpoint == :room { @played.frames[@tick].drum.angle } else { 0.0 }
+  on_drum = point.turned(-turn)
+  level = @played.level
+  200.0 < on_drum.length() < level.wall - 25.0
+    and level.is_open(on_drum.place())
+    and level.pollen.all(grain => (grain.vector() - on_drum).length() > 35.0)
+}
+
+// A tick that's late in each long stretch of coasting, with the number of its leap.
+fn coasting_moments(played: Run) -> List<(Int, Int)> {
+  var moments = List<(Int, Int)>()
+  for number, leap in leaps(played) {
+    for span in stretches(played, leap, :coasting) {
+      if span.to - span.from >= 24 {
+        moments.push((span.from + 2 * (span.to - span.from) / 3, number))
+      }
+    }
+  }
+
+  expect Set.of(moments.map(((tick, _)) => played.frames[tick].drum.spin > 0)).size == 2
+  moments
+}
+
+test "each picture has the bee where the recording does, at the head of her trail" {
+  set_time_limit(3m)
+  (tab, played) = (open_orange_example(), example(:orange))
+  var behind = 0, ahead = 0
+  for (tick, number) in coasting_moments(played) {
+    leap = leaps(played)[number]
+    for picture in pictures_at(tab, played, tick) {
+      // This is the fur between two of her stripes. She's drawn at 2.2 times her size, feet
+      // outward.
+      at = picture.bee_at(tick)
+      stripe_gap = Vector {
+        x: if played.frames[tick].bee.faces_left { 10.0 } else { -10.0 },
+        y: -24.0,
+      }
+
+      expect picture.color_at(at + stripe_gap.turned(at.angle())) == fur
+
+      bumps = stretches(played, leap, :bumping).map(span => picture.bee_at(span.to))
+      for other in leap.from..leap.to by 3 {
+        point = picture.bee_at(other)
+        if picture.is_behind_bee(point) or bumps.any(bump => (bump - point).length() < 45.0) {
+          continue
+        }
+
+        // From above, the ruler lies along the middle of the trail, so this looks beside that.
+        along = picture.bee_at(other + 1) - point
+        beside = point + along.turned(tau / 4.0) * (5.5 / along.length())
+        if other <= tick {
+          expect picture.color_at(beside) == leap_colors[number % 6]
+          behind += 1
+        } else if picture.is_uncovered(point) {
+          expect picture.color_at(beside) != leap_colors[number % 6]
+          ahead += 1
+        }
+      }
+    }
+  }
+
+  expect behind > 50 and ahead > 10
+}
+
+test "from above, the ruler crosses the drum along the line that she's coasting on" {
+  set_time_limit(3m)
+  (tab, played) = (open_orange_example(), example(:orange))
+  for (tick, _) in coasting_moments(played) {
+    for picture in pictures_at(tab, played, tick) {
+      here = played.frames[tick].bee.flight.at.vector()
+      step = here - played.frames[tick - 1].bee.flight.at.vector()
+      line = List.filled_by(41, i => here + step * (F64(100 * (i - 20)) / step.length()))
+      points = line.filter(point => picture.is_over_floor(point) and picture.is_uncovered(point))
+      expect points.size >= 3
+
+      // The floor's blue is under 70, and honey has little.
+      expect points.all(point => (picture.color_at(point).2 > 90) == (picture.viewpoint == :room))
+    }
+  }
+}
+
+// Twelve points around the ring that would mark a bump in the latest leap, less any that she hides.
+fn Picture.ring_at(self, bump: Int) -> List<Color> {
+  radius = Vector { y: 1.5 * @played.level.wall / 54.0 }
+  points = List.filled_by(12, i => @bee_at(bump) + radius.turned(tau * F64(i) / 12.0))
+  points.filter(point => not @is_behind_bee(point)).map(point => @color_at(point))
+}
+
+test "both pictures put a white ring around a bump, once it has happened" {
+  set_time_limit(3m)
+  (tab, played) = (open_orange_example(), example(:orange))
+  var before = [0, 0], after = [0, 0]
+  for leap in leaps(played) {
+    for bump in leap.from..leap.to {
+      if played.frames[bump].bee.motion != :bumping { continue }
+      for view_number, picture in pictures_at(tab, played, leap.from) {
+        expect not picture.ring_at(bump).has(white)
+        before[view_number] += picture.ring_at(bump).size
+      }
+
+      for view_number, picture in pictures_at(tab, played, leap.to) {
+        expect picture.ring_at(bump).all(color => color == white)
+        after[view_number] += picture.ring_at(bump).size
+      }
+    }
+  }
+
+  expect before.all(points => points >= 12) and after.all(points => points >= 12)
+}
