@@ -5,6 +5,7 @@ import test_tabs { BrowserTab, css, wait }
 import ./helpers { open_menu, rgb_at }
 import ./rules/examples { example }
 import ./rules/harvests { Harvest }
+import ./rules/honey { Cell }
 import ./rules/leaps { leaps, stretches }
 import ./rules/plane { Vector }
 import ./rules/run { Run }
@@ -17,10 +18,21 @@ type Color = (Int, Int, Int)
 const white: Color = (0xff, 0xff, 0xff)
 const fur: Color = (0xff, 0xd2, 0x3c)
 
+const honey_color: Color = (0xff, 0xab, 0x24)
+const pollen_color: Color = (0xff, 0xe6, 0xf7)
+
 const leap_colors: List<Color> = [
   (0x5e, 0xe7, 0xff), (0xff, 0x7a, 0x90), (0x8d, 0xff, 0x8a), (0xc9, 0xa2, 0xff),
   (0x6f, 0xa8, 0xff), (0x4d, 0xff, 0xd2),
 ]
+
+// The replay dims the combs and the splashes, and sunlight brightens some of them a little.
+const dim_honey: Color = (186, 126, 31)
+const dim_empty_cell: Color = (49, 30, 13)
+
+fn is_like(a: Color, b: Color) -> Bool {
+  (a.0 - b.0).abs() <= 12 and (a.1 - b.1).abs() <= 12 and (a.2 - b.2).abs() <= 12
+}
 
 // No part of the bee, or of the bar over her head, is further than this from her middle.
 const bee_reach = 90.0
@@ -33,6 +45,7 @@ fn open_orange_example() -> BrowserTab {
   tab = open_menu()
   tab.click("Orange blossom")
   tab.click("Watch a bee do it")
+  tab.click("Pause the replay")
   tab
 }
 
@@ -41,6 +54,7 @@ fn pictures_at(tab: BrowserTab, played: Run, tick: Int) -> List<Picture> {
   tab.type("Moment", "{tick}")
   tab.resize(1800, 1100)
   wait(200ms)
+  expect tab.value("Moment") == "{tick}"
   half = tab.bounding_box(css(".from-room canvas")).width / 2.0
   Viewpoint.all.map(viewpoint => Picture { tab, played, tick, viewpoint, half })
 }
@@ -53,6 +67,11 @@ fn Picture.color_at(self, point: Vector) -> Color {
 // Where the picture should have something that was at a point in the room at some tick.
 fn Picture.from_room(self, point: Vector, tick: Int) -> Vector {
   if @viewpoint == :room { point } else { point.turned(-@played.frames[tick].drum.angle) }
+}
+
+// Where it should have a point that's fixed to the drum.
+fn Picture.from_drum(self, point: Vector) -> Vector {
+  if @viewpoint == :drum { point } else { point.turned(@played.frames[@tick].drum.angle) }
 }
 
 fn Picture.bee_at(self, tick: Int) -> Vector {
@@ -73,6 +92,12 @@ fn Picture.is_near_trail(self, point: Vector, distance: F64) -> Bool {
 // Whether a point has nothing over it but what's thin, which is the ruler or a drop's tail.
 fn Picture.is_uncovered(self, point: Vector) -> Bool {
   not @is_behind_bee(point) and not @is_near_trail(point, 45.0)
+}
+
+fn Picture.is_under_ruler(self, point: Vector) -> Bool {
+  bee = @played.frames[@tick].bee
+  across = (point - bee.flight.at.vector()).turned(-bee.flight.velocity().angle()).x
+  @viewpoint == :room and not bee.is_standing() and across.abs() < 8.0
 }
 
 // Whether the drum's dark floor is all that's under a point.
@@ -185,4 +210,130 @@ test "both pictures put a white ring around a bump, once it has happened" {
   }
 
   expect before.all(points => points >= 12) and after.all(points => points >= 12)
+}
+
+// The spec's rule for a cell, applied to the recorded spins.
+fn emptied_at(played: Run, cell: Cell) -> Int? {
+  played.frames.find_where(frame => frame.drum.spin.pow(2) * cell.radius >= cell.grip * 1_000_000)
+}
+
+// Where a cell's honey is in the room at a tick, if it has left and goes on as the cell was going.
+fn loose_honey(played: Run, cell: Cell, tick: Int) -> Vector? {
+  left = try emptied_at(played, cell)
+  if tick < left { return none }
+  drum = played.frames[left].drum
+  along = F64(drum.spin * cell.radius) / 1000.0 * F64(tick - left) / 60.0
+  Vector { x: along, y: F64(cell.radius) }.turned(cell.angle + drum.angle)
+}
+
+// The drops that are in the air, and their tails, which begin with the drop and go back 20 ticks.
+fn Picture.tails(self) -> List<List<Vector>> {
+  var tails = List<List<Vector>>()
+  for cell in @played.level.cells {
+    now = loose_honey(@played, cell, @tick) else continue
+    if now.length() >= @played.level.wall { continue }
+    tails.push(List
+      .filled_by(23, ago => @tick - ago)
+      .filter_map(tick => { @from_room(try loose_honey(@played, cell, tick), tick) }))
+  }
+
+  tails
+}
+
+// She's standing at each of these ticks, so there's no ruler. Three cells empty at tick 350, and
+// six at 650.
+test "both pictures show each cell and each grain as it was at that moment, on combs that turn" {
+  set_time_limit(3m)
+  (tab, played) = (open_orange_example(), example(:orange))
+  for tick in [10, 200, 349, 480, 649, 700] {
+    expect played.frames[tick].bee.is_standing()
+    for picture in pictures_at(tab, played, tick) {
+      tails = picture.tails().flat_map(tail => tail)
+      var yet_to_empty = 0
+      for i, cell in played.level.cells {
+        // To save time, this reads just one in eight of those that empty at once or never do.
+        emptied = emptied_at(played, cell) else played.frames.size
+        if not (60 < emptied < played.frames.size) and i % 8 != 0 { continue }
+        point = picture.from_drum(cell.place().vector())
+        if not picture.is_uncovered(point) or tails.any(it => (it - point).length() < 45.0) {
+          continue
+        }
+
+        expect is_like(
+          picture.color_at(point),
+          if emptied <= tick { dim_empty_cell } else { dim_honey },
+        )
+        if tick < emptied < played.frames.size { yet_to_empty += 1 }
+      }
+
+      expect yet_to_empty > 0
+      for i, grain in played.level.pollen {
+        point = picture.from_drum(grain.vector())
+        if played.frames[tick].pollen.has(i) {
+          expect picture.color_at(point) != pollen_color
+        } else if picture.is_uncovered(point) {
+          expect picture.color_at(point) == pollen_color
+        }
+      }
+    }
+  }
+}
+
+test "loose honey and its tails keep to the cell's tangent from above, and curve on the drum" {
+  set_time_limit(3m)
+  (tab, played) = (open_orange_example(), example(:orange))
+
+  // What has been seen: in which picture, whether the spin was clockwise, and how far down a tail.
+  var seen = Set<(Viewpoint, Bool, Int)>()
+  for tick in [80, 100, 180, 390, 400, 470, 560, 570] {
+    for picture in pictures_at(tab, played, tick) {
+      for tail in picture.tails() {
+        for ago in 0..tail.size by 10 {
+          point = tail[ago]
+          if not picture.is_over_floor(point)
+              or not picture.is_uncovered(point)
+              or picture.is_under_ruler(point) {
+            continue
+          }
+
+          // The floor is bluer than it's red, and a tail is thin and faint.
+          color = picture.color_at(point)
+          expect if ago == 0 { color == honey_color } else { color.0 > color.2 + 15 }
+          seen.add((picture.viewpoint, played.frames[tick].drum.spin < 0, ago))
+        }
+      }
+    }
+  }
+
+  expect seen.size == 2 * 2 * 3
+}
+
+test "both pictures show a splash where a drop met the wall, and not before it did" {
+  set_time_limit(3m)
+  (tab, played) = (open_orange_example(), example(:orange))
+  wall = played.level.wall
+  var splashes = List<(Int, Vector)>()
+  for cell in played.level.cells {
+    tick = played.frames.find_where(frame => {
+      loose_honey(played, cell, frame.drum.tick) is some(point) and point.length() >= wall
+    }) else continue
+
+    point = loose_honey(played, cell, tick) else panic("it has left by then")
+    splashes.push(
+      (tick, point.turned(-played.frames[tick].drum.angle) * ((wall - 8.0) / point.length()))
+    )
+  }
+
+  var directions = Set<Bool>()
+  for (tick, point) in splashes {
+    is_alone = splashes.count(((_, other)) => (other - point).length() < 45.0) == 1
+    if not is_alone or not directions.add(played.frames[tick].drum.spin > 0) { continue }
+    for (moment, is_there) in [(tick - 10, false), (tick + 1, true)] {
+      for picture in pictures_at(tab, played, moment) {
+        expect is_like(picture.color_at(picture.from_drum(point)), dim_honey) == is_there
+      }
+    }
+  }
+
+  expect directions.size == 2
 }
