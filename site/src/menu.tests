@@ -1,5 +1,7 @@
 import test_tabs { css, wait }
-import ./helpers { open_game, open_menu, seconds_played, text_of }
+import ./helpers { open_game, open_menu, rgb_at, seconds_played, text_of }
+import ./rules/examples { example }
+import ./rules/plane { Vector }
 
 with test_tabs
 
@@ -20,6 +22,28 @@ test "the drum that's chosen is the one that's previewed and played" {
   tab.click("Play Manuka")
   expect text_of(tab, ".advice strong").trim() == "Manuka."
   expect text_of(tab, ".spin small") == "Reverses in 6 s"
+}
+
+test "the preview shows the example from above, with the bee and the pollen going round" {
+  set_time_limit(3m)
+  tab = open_menu()
+  wait(1900ms)
+  tab.resize(1600, 1000)
+  wait(100ms)
+  shown = example(:clover)
+  now = shown.frames[120]
+  bee = now.bee.flight.at.vector()
+
+  // This is the fur between two of her stripes.
+  stripe_gap = Vector { x: if now.bee.faces_left { 7.0 } else { -7.0 }, y: -11.0 }
+  box = tab.bounding_box(css("canvas"))
+  for (point, color) in [
+    (bee + stripe_gap.turned(bee.angle()), (255, 210, 60)),
+    (shown.level.pollen[1].vector().turned(now.drum.angle), (0xff, 0xe6, 0xf7)),
+  ] {
+    pixel = Vector { x: box.width, y: box.height } / 2.0 + point * (box.width / 2.0 / 930.0)
+    expect rgb_at(tab, "canvas", pixel.x, pixel.y) == color
+  }
 }
 
 test "a drum that's left partway starts afresh" {

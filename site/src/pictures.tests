@@ -2,7 +2,8 @@
 // are worked out from the frames, and not by the Scene that the painters use.
 import math { tau }
 import test_tabs { BrowserTab, css, wait }
-import ./helpers { open_menu, rgb_at }
+import ./helpers { open_game, open_menu, rgb_at }
+import ./rules/bee { Controls }
 import ./rules/examples { example }
 import ./rules/harvests { Harvest }
 import ./rules/honey { Cell }
@@ -210,6 +211,32 @@ test "both pictures put a white ring around a bump, once it has happened" {
   }
 
   expect before.all(points => points >= 12) and after.all(points => points >= 12)
+}
+
+test "a flutter is a row of white beads in both pictures, and no part of a solid line" {
+  set_time_limit(3m)
+  tab = open_game()
+  wait(2s)
+  tab.press("space")
+  wait(100ms)
+  tab.key_down("space")
+  wait(300ms)
+  tab.key_up("space")
+  wait(600ms)
+  tab.press("v")
+
+  var played = Run(Harvest.clover.level())
+  for tick in 1..=180 {
+    played.advance(Controls { jumps: tick == 121, flutters: 127 <= tick <= 144 })
+  }
+
+  for picture in pictures_at(tab, played, 180) {
+    for tick in [129, 132, 135] {
+      expect picture.color_at(picture.bee_at(tick)) == white
+      between = (picture.bee_at(tick + 1) + picture.bee_at(tick + 2)) / 2.0
+      expect picture.color_at(between) != leap_colors[0]
+    }
+  }
 }
 
 // The spec's rule for a cell, applied to the recorded spins.

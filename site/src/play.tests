@@ -1,6 +1,7 @@
 import test_tabs { BrowserTab, css, wait }
-import ./helpers { open_game, rgb_at, seconds_played, text_of }
+import ./helpers { open_game, open_menu, rgb_at, seconds_played, text_of }
 import ./rules/harvests { Harvest }
+import ./rules/route
 
 with test_tabs
 
@@ -119,6 +120,37 @@ test "a cell is drawn empty just if the weight on it has passed its grip, and is
   tab.press("v")
   emptied = cells.count(cell => 1.033 * 1.033 * F64(cell.radius) >= F64(cell.grip))
   expect text_of(tab, "#summary").ends_with("· {emptied} of {cells.size} cells emptied")
+}
+
+// This drum spins clockwise from tick 480. The picture is a tick behind the run, and its camera has
+// settled 992 from the axle.
+test "in a clockwise stroke, the game and its map still show the bee and the honey where they are" {
+  set_time_limit(3m)
+  tab = open_menu()
+  tab.click("Buckwheat")
+  tab.click("Play Buckwheat")
+  wait(9100ms)
+  tab.resize(800, 800)
+  wait(100ms)
+  expect text_of(tab, ".spin strong") == "Spinning left"
+  expect rgb_at(tab, ".stage", 394.0, 547.0) == (255, 210, 60)
+  half = tab.bounding_box(css(".map")).width / 2.0
+  expect rgb_at(tab, ".map", half, half + half * 1142.0 / 1230.0) == (255, 210, 60)
+
+  // Until its one hop, this route stands still as she has.
+  played = route.follow(Harvest.buckwheat.level(), [route.Hop { heading: :still, ticks: 551 }])
+  drops = played.drops.filter_map(drop => drop.map(it => it.spot_at(551).vector()))
+  in_view = drops.map(drop => drop.turned(-played.frames[551].drum.angle)).filter(drop => {
+    drop.x.abs() < 390.0
+      and drop.y > 600.0
+      and drop.length() < 1160.0
+      and played.level.is_open(drop.place())
+  })
+
+  expect not in_view.is_empty()
+  for drop in in_view {
+    expect rgb_at(tab, ".stage", 400.0 + drop.x, 400.0 + drop.y - 992.0) == (0xff, 0x8a, 0x3d)
+  }
 }
 
 // She'd leave with 870 along the wall and 600 inward, and after 43 ticks be down on the comb that's
