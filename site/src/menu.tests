@@ -1,4 +1,4 @@
-import test_tabs { css, wait }
+import test_tabs { BrowserTab, css, wait }
 import ./helpers { open_game, open_menu, rgb_at, seconds_played, text_of }
 import ./rules/examples { example }
 import ./rules/plane { Vector }
@@ -24,7 +24,7 @@ test "the drum that's chosen is the one that's previewed and played" {
   expect text_of(tab, ".spin small") == "Reverses in 6 s"
 }
 
-test "the preview shows the example from above, with the bee and the pollen going round" {
+test "the preview shows the example from above, with the bee, the combs and the honey going round" {
   set_time_limit(3m)
   tab = open_menu()
   wait(1900ms)
@@ -32,18 +32,31 @@ test "the preview shows the example from above, with the bee and the pollen goin
   wait(100ms)
   shown = example(:clover)
   now = shown.frames[120]
-  bee = now.bee.flight.at.vector()
 
   // This is the fur between two of her stripes.
+  bee = now.bee.flight.at.vector()
   stripe_gap = Vector { x: if now.bee.faces_left { 7.0 } else { -7.0 }, y: -11.0 }
-  box = tab.bounding_box(css("canvas"))
-  for (point, color) in [
-    (bee + stripe_gap.turned(bee.angle()), (255, 210, 60)),
-    (shown.level.pollen[1].vector().turned(now.drum.angle), (0xff, 0xe6, 0xf7)),
-  ] {
-    pixel = Vector { x: box.width, y: box.height } / 2.0 + point * (box.width / 2.0 / 930.0)
-    expect rgb_at(tab, "canvas", pixel.x, pixel.y) == color
-  }
+  expect color_in_preview(tab, bee + stripe_gap.turned(bee.angle())) == (255, 210, 60)
+
+  grain = shown.level.pollen[1].vector()
+  expect color_in_preview(tab, grain.turned(now.drum.angle)) == (0xff, 0xe6, 0xf7)
+
+  // The cells nearest the axle never empty. Only honey is this red.
+  inner = shown.level.cells.filter(cell => cell.radius < 250).map(cell => cell.place().vector())
+  expect not inner.is_empty()
+  expect inner.all(cell => color_in_preview(tab, cell.turned(now.drum.angle)).0 > 240)
+
+  flying = shown.drops.filter_map(drop => drop).filter(drop => {
+    drop.tick <= 120 and shown.level.is_open(now.drum.place_of(drop.spot_at(120)))
+  })
+
+  expect not flying.is_empty()
+  expect flying.all(drop => color_in_preview(tab, drop.spot_at(120).vector()) == (0xff, 0xc6, 0x2e))
+}
+
+fn color_in_preview(tab: BrowserTab, point: Vector) -> (Int, Int, Int) {
+  half = tab.bounding_box(css("canvas")).width / 2.0
+  rgb_at(tab, "canvas", half + half * point.x / 930.0, half + half * point.y / 930.0)
 }
 
 test "a drum that's left partway starts afresh" {
