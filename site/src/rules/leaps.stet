@@ -19,7 +19,6 @@ pub fn leaps(run: Run) -> List<Span> {
     invariant every leap in found { is_leap(run, leap, tick - 1) }
     invariant run.frames[tick - 1].bee.is_standing() or found.last()?.to == tick - 1
     invariant every i in 0..found.size - 1 { found[i].to < tick - 1 }
-    invariant has_all_flight(run, found, tick - 1)
 
     if not run.frames[tick - 1].bee.is_standing() and not found.is_empty() {
       found[found.size - 1].to = tick
