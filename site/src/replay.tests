@@ -148,6 +148,14 @@ test "V goes back to an unfinished run, and R starts it over" {
   expect seconds_played(tab) == seconds
 }
 
+test "V still goes back to the run after stepping to its last leap" {
+  tab = replay_one_jump()
+  tab.click("Next leap")
+  wait(300ms)
+  tab.press("v")
+  expect text_of(tab, "h1, #time") == "0:03.0"
+}
+
 test "after five minutes the beekeeper stops, and nothing is earned" {
   set_time_limit(10m)
   tab = open_game()
