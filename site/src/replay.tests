@@ -156,6 +156,29 @@ test "V still goes back to the run after stepping to its last leap" {
   expect text_of(tab, "h1, #time") == "0:03.0"
 }
 
+// Her leaps begin at ticks 61 and 151, so these moments are before, between and after them.
+test "whichever control was used last, one key takes the replay back to the run" {
+  set_time_limit(3m)
+  key = each("v", "escape")
+  tab = open_game()
+  for _ in 0..2 {
+    wait(1s)
+    tab.press("space")
+    wait(500ms)
+  }
+
+  for tick in [0, 140, 160] {
+    for control in ["Previous leap", "Play the replay", "Next leap", "Moment", "¼×", "1×", "3×"] {
+      tab.press("v")
+      tab.type("Moment", "{tick}")
+      if tab.is_enabled(control) { tab.press_in(control, "enter") }
+      wait(200ms)
+      tab.press(key)
+      expect text_of(tab, "h1, h2, #time") == "0:03.0"
+    }
+  }
+}
+
 test "after five minutes the beekeeper stops, and nothing is earned" {
   set_time_limit(10m)
   tab = open_game()
