@@ -30,7 +30,7 @@ button:not(.primary, .plain, .segmented > *) {
   background: #432c16;
 }
 
-button:not(.primary, .plain, .segmented > *):hover:enabled {
+button:not(.primary, .plain, .segmented > *):hover:not([aria-disabled="true"]) {
   background: #583a1c;
 }
 

@@ -27,6 +27,7 @@ pub view Replay(recording: Run, harvest: Harvest) {
   var is_playing = true
   var speed = Speed.normal
   live current = leaps.latest(@spans, @time)
+  live previous = (@current else 0) - 1
   live next = (@current else -1) + 1
 
   task keep_playing {
@@ -66,12 +67,14 @@ pub view Replay(recording: Run, harvest: Harvest) {
   </div>
   <div class="transport panel">
     <div class="buttons">
+      // These aren't `disabled`, since a button that has the focus would lose it, and the page
+      // would then hear the next key twice.
       <button
         class="icon"
         aria-label="Previous leap"
         data-tip="Previous leap"
-        disabled={(@current else 0) == 0}
-        on.click={go_to_leap(max((@current else 0) - 1, 0))}
+        aria-disabled={@previous < 0}
+        on.click={if @previous >= 0 { go_to_leap(@previous) }}
       >
         <Icon name={icons.skip_back}/>
       </button>
@@ -86,7 +89,7 @@ pub view Replay(recording: Run, harvest: Harvest) {
         class="icon"
         aria-label="Next leap"
         data-tip="Next leap"
-        disabled={@next >= @spans.size}
+        aria-disabled={@next >= @spans.size}
         on.click={if @next < @spans.size { go_to_leap(@next) }}
       >
         <Icon name={icons.skip_forward}/>
