@@ -71,6 +71,14 @@ test "Escape also ends a pause" {
   expect not tab.is_visible("Carry on")
 }
 
+test "a pause lasts, even if Escape is held until it repeats" {
+  tab = open_game()
+  tab.key_down("escape")
+  tab.key_repeat("escape")
+  tab.key_up("escape")
+  expect tab.count(css("dialog")) == 1
+}
+
 test "the shortcuts that a pause lists work during it" {
   tab = open_game()
   wait(1s)
