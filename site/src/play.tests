@@ -79,6 +79,38 @@ test "a pause lasts, even if Escape is held until it repeats" {
   expect tab.count(css("dialog")) == 1
 }
 
+// Starts over, and then holds a key on a button. `opener` is the shortcut, if any, that leads from
+// the game to that button.
+fn screen_after_holding(tab: BrowserTab, opener: Str, button: Str, key: Str, repeats: Int) -> Text {
+  if tab.count(css(".menu")) == 1 { tab.click("Play Clover") } else { tab.press("r") }
+  if not opener.is_empty() { tab.press(opener) }
+  tab.focus(button)
+  tab.key_down(key)
+  for _ in 0..repeats { tab.key_repeat(key) }
+  tab.key_up(key)
+  tab.screen()
+}
+
+test "in the game, a pause or a replay, a key that's held does just what one press does" {
+  set_time_limit(3m)
+  (opener, button) =
+    each(("", "Pause"), ("escape", "Carry on"), ("escape", "All drums"), ("v", "All drums"))
+  tab = open_game()
+  for key in ["escape", "enter", "space", "v"] {
+    pressed = screen_after_holding(tab, opener, button, key, 0)
+    expect screen_after_holding(tab, opener, button, key, 1) == pressed
+  }
+}
+
+test "a jump key that's still held when Pause is clicked doesn't press Carry on" {
+  tab = open_game()
+  tab.key_down("space")
+  tab.click("Pause")
+  tab.key_repeat("space")
+  tab.key_up("space")
+  expect tab.count(css("dialog")) == 1
+}
+
 test "the shortcuts that a pause lists work during it" {
   tab = open_game()
   wait(1s)
