@@ -17,6 +17,10 @@ table button_for(code: Str) -> Button? {
 
 pub fn key_down(event: KeyEvent) {
   if event.ctrl or event.meta or event.alt { return }
+
+  // A repeat would close a dialog, or press a button, that appeared after the key went down.
+  if event.repeat and event.key is "Escape" | " " { event.prevent_default() }
+
   if game.screen == :playing and button_for(event.code) is some(button) {
     event.prevent_default()
 
