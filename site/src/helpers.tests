@@ -1,5 +1,10 @@
 // What the page tests share.
 import test_tabs { BrowserTab, css, open_tab, wait }
+import ./rules/bee { Heading }
+import ./rules/harvests { Harvest }
+import ./rules/level { Level }
+import ./rules/pad { Pad }
+import ./rules/run { Run }
 
 // A small window is quicker to paint, and ten frames a second is the slowest rate at which the game
 // still keeps time.
@@ -43,4 +48,47 @@ pub fn win_clover(tab: BrowserTab) {
   tab.key_up("left")
   expect text_of(tab, ".curtain strong") == "She's out!"
   wait(1500ms)
+}
+
+// The keys that a player presses afresh, and then holds for some tenths of a second.
+pub data Move { heading: Heading = :still, holds_jump: Bool = false, tenths: Int }
+
+// In Lavender, she flutters from tick 241 to 270. From tick 260 she's pressed against a comb.
+pub const flutter_into_comb: List<Move> = [
+  Move { heading: :right, tenths: 37 },
+  Move { heading: :right, holds_jump: true, tenths: 3 },
+  Move { heading: :right, holds_jump: true, tenths: 5 },
+  Move { tenths: 7 },
+]
+
+// Plays the moves in the page.
+pub fn perform(harvest: Harvest, moves: [Move]) -> BrowserTab {
+  tab = open_menu()
+  tab.click(harvest.title)
+  tab.click("Play {harvest.title}")
+  for move in moves {
+    if move.heading != :still { tab.key_down(move.heading.name) }
+    if move.holds_jump { tab.key_down("space") }
+    wait(100ms * move.tenths)
+    if move.heading != :still { tab.key_up(move.heading.name) }
+    if move.holds_jump { tab.key_up("space") }
+  }
+
+  tab
+}
+
+// The run that those moves make, without the page.
+pub fn rehearse(level: Level, moves: [Move]) -> Run {
+  var played = Run(level)
+  for move in moves {
+    var pad = Pad()
+    if move.heading != :still {
+      pad.press("arrow", if move.heading == :left { :left } else { :right })
+    }
+
+    if move.holds_jump { pad.press("space", :jump) }
+    for _ in 0..6 * move.tenths { played.advance(pad.take_controls(level, played.now())) }
+  }
+
+  played
 }

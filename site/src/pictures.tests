@@ -2,7 +2,7 @@
 // are worked out from the frames, and not by the Scene that the painters use.
 import math { tau }
 import test_tabs { BrowserTab, css, wait }
-import ./helpers { open_game, open_menu, rgb_at }
+import ./helpers { flutter_into_comb, open_game, open_menu, perform, rehearse, rgb_at }
 import ./rules/bee { Controls }
 import ./rules/examples { example }
 import ./rules/harvests { Harvest }
@@ -236,6 +236,24 @@ test "a flutter is a row of white beads in both pictures, and no part of a solid
       between = (picture.bee_at(tick + 1) + picture.bee_at(tick + 2)) / 2.0
       expect picture.color_at(between) != leap_colors[0]
     }
+  }
+}
+
+test "a flutter's beads go on while she's pressed against a comb" {
+  set_time_limit(3m)
+  tab = perform(:lavender, flutter_into_comb)
+  tab.press("v")
+  played = rehearse(Harvest.lavender.level(), flutter_into_comb)
+  expect played.frames[260..271].all(
+    frame => frame.bee.is_fluttering and frame.bee.motion == :bumping
+  )
+
+  // This looks near a bead's edge, and from above, where the beads are well apart.
+  picture = pictures_at(tab, played, played.ticks())[Int(Viewpoint.room)]
+  for (tick, is_bead) in [(246, true), (264, true), (265, false)] {
+    along = picture.bee_at(tick + 1) - picture.bee_at(tick)
+    beside = picture.bee_at(tick) + along.turned(tau / 4.0) * (7.5 / along.length())
+    expect is_like(picture.color_at(beside), white) == is_bead
   }
 }
 

@@ -1,5 +1,5 @@
 import test_tabs { wait }
-import ./helpers { open_game }
+import ./helpers { flutter_into_comb, open_game, perform }
 
 type Ear {}
 
@@ -37,4 +37,11 @@ test "a jump is heard once, unless the sound is off, which it stays after a relo
   tab.press("space")
   wait(200ms)
   expect jumps_heard() == 2
+}
+
+// A wingbeat sounds at every third tick, and is the only tone that starts at this pitch.
+test "her wings are heard for as long as she flutters, even against a comb" {
+  set_time_limit(3m)
+  _ = perform(:lavender, flutter_into_comb)
+  expect Speaker.play.calls.count(call => call.args.tone.from == 190.0) == 10
 }
