@@ -31,8 +31,9 @@ pub table Heading | sign: F64 {
 
 pub data Controls { heading: Heading = :still, jumps: Bool = false, flutters: Bool = false }
 
-// What she did in the latest tick.
-pub type Motion = walking | landing | jumping | falling | coasting | fluttering | bumping
+// How the latest tick ended for her. Fluttering isn't one of these, since it can end in open air,
+// in a bump or in a landing.
+pub type Motion = walking | landing | jumping | falling | flying | bumping
 
 pub type Strength = Int where 0 <= it <= full_strength
 
@@ -41,7 +42,6 @@ pub data Bee {
   place: Place,
   flight: Flight,
   motion: Motion = :walking,
-  // This is true even if the flutter ended in a bump or a landing, which is then her motion.
   is_fluttering: Bool = false,
   // How fast she's running to her right, over whatever she stands on.
   pace: F64 = 0.0,
@@ -56,6 +56,8 @@ pub fn Bee.new(level: Level) -> Bee {
 }
 
 pub fn Bee.is_standing(self) -> Bool { @motion is :walking | :landing }
+
+pub fn Bee.is_coasting(self) -> Bool { @motion == :flying and not @is_fluttering }
 
 pub fn Bee.is_at_axle(self) -> Bool { @place.radius <= axle_radius + bee_radius }
 
@@ -81,9 +83,8 @@ pub fn Bee.next(self, level: Level, drum: Drum, controls: Controls) -> Bee {
 pub spec fn keeps_straight(level: Level, drum: Drum, before: Bee, after: Bee) -> Bool {
   must_coast =
     not before.is_standing() and not after.is_fluttering and has_room_ahead(level, drum, before)
-  (not must_coast or after.motion == :coasting)
-    and (after.motion != :coasting or is_continued(before.flight, after.flight, 1))
-    and (after.motion != :fluttering or after.is_fluttering)
+  (not must_coast or after.is_coasting())
+    and (not after.is_coasting() or is_continued(before.flight, after.flight, 1))
 }
 
 pub spec fn has_room_ahead(level: Level, drum: Drum, bee: Bee) -> Bool {
@@ -123,7 +124,7 @@ fn Bee.run(edit self, level: Level, drum: Drum, controls: Controls) {
 }
 
 fn Bee.fly(edit self, level: Level, drum: Drum, controls: Controls) {
-  @motion = :coasting
+  @motion = :flying
   if controls.flutters and @strength >= flutter_cost { @flutter(controls.heading) }
 
   @flight = @flight.after(1)
@@ -135,7 +136,6 @@ fn Bee.flutter(edit self, heading: Heading) {
   thrust = Vector { x: heading.sign * flutter_steering, y: -flutter_lift }
   @flight = @flight.pushed(thrust.turned(@flight.at.vector().angle()) * tick_seconds)
   @strength -= flutter_cost
-  @motion = :fluttering
   @is_fluttering = true
 }
 

@@ -73,7 +73,7 @@ test "the arrow keys do nothing in the air unless she flutters" {
 
 test "fluttering lifts her, until her wings give out" {
   path = jump(drum_with([]), 1000, air: Controls { flutters: true })
-  expect path.count(bee => bee.motion == :fluttering) == 32
+  expect path.count(bee => bee.is_fluttering) == 32
   expect height(path) > 200.0
 }
 

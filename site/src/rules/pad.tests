@@ -26,11 +26,13 @@ fn Player.hold_jump(edit self, ticks: Int) {
 
 fn Player.count(self, motion: Motion) -> Int { @run.frames.count(it => it.bee.motion == motion) }
 
+fn Player.flutters(self) -> Int { @run.frames.count(it => it.bee.is_fluttering) }
+
 test "a press makes one jump and no flutter, however short or long it is" {
   var player = Player()
   player.hold_jump(each(0, 1, 200))
   player.wait(100)
-  expect player.count(:jumping) == 1 and player.count(:fluttering) == 0
+  expect player.count(:jumping) == 1 and player.flutters() == 0
 }
 
 test "a second press in the air flutters for as long as it's held" {
@@ -38,14 +40,14 @@ test "a second press in the air flutters for as long as it's held" {
   player.hold_jump(10)
   player.hold_jump(12)
   player.wait(100)
-  expect player.count(:jumping) == 1 and player.count(:fluttering) == 12
+  expect player.count(:jumping) == 1 and player.flutters() == 12
 }
 
 test "a press just before she lands is a jump" {
   var player = Player()
   player.hold_jump(49)
   player.hold_jump(20)
-  expect player.count(:jumping) == 2 and player.count(:fluttering) == 0
+  expect player.count(:jumping) == 2 and player.flutters() == 0
 }
 
 test "a tap that flutters her straight into a comb still counts as fluttering" {
@@ -54,7 +56,7 @@ test "a tap that flutters her straight into a comb still counts as fluttering" {
   player.wait(180)
   player.hold_jump(19)
   player.hold_jump(1)
-  expect player.run.now().bee.motion == :bumping and player.count(:fluttering) == 0
+  expect player.run.now().bee.motion == :bumping and player.flutters() == 1
   expect player.run.has_fluttered()
   expect leaps.leaps(player.run).map(leap => leaps.has_flutter(player.run, leap)) == [true]
 }

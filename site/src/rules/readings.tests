@@ -24,7 +24,7 @@ test "she weighs less near the axle, in a slow drum, and when she runs against t
 
 test "in the air, the pace that she jumped at no longer counts" {
   place = Place { radius: 100.0, angle: 0.0 }
-  flying = Bee { ..Bee(plain), place, pace: -240.0, motion: :coasting }
+  flying = Bee { ..Bee(plain), place, pace: -240.0, motion: :flying }
   expect weight_percent(plain, Frame { drum: Drum { spin: 1000 }, bee: flying }) == 10
 }
 

@@ -73,7 +73,7 @@ pub fn Run.advance(edit self, controls: Controls) {
   spec was = (old @frames)[old @frames.size - 1].bee
   claim if not old @is_over() and not was.is_standing() and not controls.flutters {
     is_blocked = not @level.is_open(@now().drum.place_of(was.flight.after(1).at))
-    is_blocked or @now().bee.motion == :coasting
+    is_blocked or @now().bee.is_coasting()
   }
 
   if @is_over() { return }
@@ -96,7 +96,7 @@ fn splatters(drop: Drop, frame: Frame) -> Bool {
 // However long she coasts, she stays on the line that she set out on, at the same speed.
 pub proof fn coasting_is_straight(run: Run, from: Int, to: Int) {
   require 0 <= from <= to < run.frames.size
-  require every tick in from + 1..=to { run.frames[tick].bee.motion == :coasting }
+  require every tick in from + 1..=to { run.frames[tick].bee.is_coasting() }
 
   claim is_continued(run.frames[from].bee.flight, run.frames[to].bee.flight, to - from)
 
