@@ -166,7 +166,7 @@ view Picture(recording: Run, harvest: Harvest, spans: [Span], time: F64, viewpoi
 
 view Bend(recording: Run, leap: Span, number: Int, viewpoint: Viewpoint) {
   live degrees = leaps.bend(recording, leap, viewpoint).to_fixed(0)
-  live has_flutter = leaps.has_flutter(recording, leap)
+  live has_flutter = not leaps.stretches(recording, leap, :fluttering).is_empty()
   live has_bump = not leaps.stretches(recording, leap, :bumping).is_empty()
 
   <p>

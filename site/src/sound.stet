@@ -28,7 +28,7 @@ pub fn play_latest(played: Run) {
     for tone in tones_for(event, now.bee.place.radius / played.level.wall) { Speaker.play(tone) }
   }
 
-  if now.bee.motion == :fluttering and now.drum.tick % 3 == 0 {
+  if now.bee.is_fluttering and now.drum.tick % 3 == 0 {
     Speaker.play(Tone { from: 190.0, to: 225.0, seconds: 0.11, wave: :buzzy, volume: 0.05 })
   }
 

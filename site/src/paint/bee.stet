@@ -93,7 +93,7 @@ fn paint_head(brush: Pen, time: F64) {
 
 // Her wings lie flat and sticky on her back until she flutters.
 fn paint_wings(brush: Pen, bee: Bee, time: F64) {
-  raised = if bee.motion == :fluttering {
+  raised = if bee.is_fluttering {
     1.0 + 0.6 * (time * 2.3).sin()
   } else if bee.is_standing() or bee.gum > 0 {
     0.3

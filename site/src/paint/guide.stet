@@ -40,7 +40,7 @@ pub fn paint_wake(brush: Pen, scene: Scene) {
     stroke(
       brush,
       9.0 * freshness,
-      if later.frame().bee.motion == :fluttering { "#c9efff" } else { "#ffe9a8" },
+      if later.frame().bee.is_fluttering { "#c9efff" } else { "#ffe9a8" },
     )
   }
 

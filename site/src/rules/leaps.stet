@@ -1,7 +1,8 @@
 // Cuts a recording into leaps, and measures how much each one bends.
-import ./bee { Motion }
+import ./bee { Bee }
+import ./flight { is_continued }
 import ./plane { Vector, turn_between }
-import ./run { Run }
+import ./run { Run, coasting_is_straight }
 import ./scene { Scene, Viewpoint }
 
 // The part of a run from one tick to a later one.
@@ -56,26 +57,37 @@ pub fn latest(spans: [Span], time: F64) -> Int? {
   spans.find_last_where(span => F64(span.from) <= time)
 }
 
-// The parts of a leap over which she did nothing but move in one way. Those over which she coasted
-// are the replay's solid lines, and `run.coasting_is_straight` applies to each of them.
-pub fn stretches(run: Run, leap: Span, motion: Motion) -> List<Span> {
+// What the replay draws of a leap. She can flutter and bump in the same tick.
+pub type Doing = coasting | fluttering | bumping
+
+fn is_doing(bee: Bee, doing: Doing) -> Bool {
+  match doing {
+    :coasting => bee.is_coasting()
+    :fluttering => bee.is_fluttering
+    :bumping => bee.motion == :bumping
+  }
+}
+
+// The parts of a leap over which she kept doing one thing. Those over which she coasted are the
+// replay's solid lines.
+pub fn stretches(run: Run, leap: Span, doing: Doing) -> List<Span> {
   require 0 <= leap.from <= leap.to < run.frames.size
 
   claim every span in result {
     leap.from <= span.from < span.to <= leap.to
-      and every tick in span.from + 1..=span.to { run.frames[tick].bee.motion == motion }
+      and every tick in span.from + 1..=span.to { is_doing(run.frames[tick].bee, doing) }
   }
 
   // No such tick is left out, and no stretch is cut in two. Either would hide some of a bend.
   claim every tick in leap.from + 1..=leap.to {
-    run.frames[tick].bee.motion != motion or any span in result { span.from < tick <= span.to }
+    not is_doing(run.frames[tick].bee, doing) or any span in result { span.from < tick <= span.to }
   }
 
   claim are_apart(result)
 
   var found = List<Span>()
   for tick in leap.from + 1..=leap.to {
-    if run.frames[tick].bee.motion != motion { continue }
+    if not is_doing(run.frames[tick].bee, doing) { continue }
     if not found.is_empty() and found[found.size - 1].to == tick - 1 {
       found[found.size - 1].to = tick
     } else {
@@ -86,9 +98,28 @@ pub fn stretches(run: Run, leap: Span, motion: Motion) -> List<Span> {
   found
 }
 
-// Unlike her stretches of fluttering, this counts a flutter that ended in a bump or a landing.
-pub fn has_flutter(run: Run, leap: Span) -> Bool {
-  run.frames[leap.from..leap.to + 1].any(frame => frame.bee.is_fluttering)
+// The replay never passes off a bent path as coasting, and never hides a flutter.
+pub proof fn stretches_are_honest(run: Run, leap: Span) {
+  require 0 <= leap.from <= leap.to < run.frames.size
+
+  claim every span in stretches(run, leap, :coasting) {
+    every tick in span.from..=span.to {
+      is_continued(run.frames[span.from].bee.flight, run.frames[tick].bee.flight, tick - span.from)
+    }
+  }
+
+  claim every tick in leap.from + 1..=leap.to {
+    run.frames[tick].bee.is_fluttering
+      == any span in stretches(run, leap, :fluttering) { span.from < tick <= span.to }
+  }
+
+  prove every span in stretches(run, leap, :coasting) {
+    every tick in span.from..=span.to {
+      is_continued(run.frames[span.from].bee.flight, run.frames[tick].bee.flight, tick - span.from)
+    }
+  } by {
+    coasting_is_straight(run, span.from, tick)
+  }
 }
 
 // Where she was at each tick of a span, up to the scene's time.

@@ -58,7 +58,8 @@ test "a tap that flutters her straight into a comb still counts as fluttering" {
   player.hold_jump(1)
   expect player.run.now().bee.motion == :bumping and player.flutters() == 1
   expect player.run.has_fluttered()
-  expect leaps.leaps(player.run).map(leap => leaps.has_flutter(player.run, leap)) == [true]
+  expect leaps.leaps(player.run).map(leap => leaps.stretches(player.run, leap, :fluttering).size)
+    == [1]
 }
 
 test "the later of left and right wins, and the earlier takes over when it's let go" {
