@@ -2,12 +2,12 @@
 // are worked out from the frames, and not by the Scene that the painters use.
 import math { tau }
 import test_tabs { BrowserTab, css, wait }
-import ./helpers { flutter_into_comb, open_game, open_menu, perform, rehearse, rgb_at }
+import ./helpers { Move, flutter_into_comb, open_game, open_menu, perform, rehearse, rgb_at }
 import ./rules/bee { Controls }
 import ./rules/examples { example }
 import ./rules/harvests { Harvest }
 import ./rules/honey { Cell }
-import ./rules/leaps { leaps, stretches }
+import ./rules/leaps { Span, leaps, stretches }
 import ./rules/plane { Vector }
 import ./rules/run { Run }
 import ./rules/scene { Viewpoint }
@@ -211,6 +211,24 @@ test "both pictures put a white ring around a bump, once it has happened" {
   }
 
   expect before.all(points => points >= 12) and after.all(points => points >= 12)
+}
+
+// With no flutter, she's pressed along the side of a comb from tick 164 to 171.
+test "a scrape along a comb is a white line, with a ring at each end" {
+  set_time_limit(3m)
+  moves = [Move { tenths: 3 }]
+    + [10, 14, 11].map(tenths => Move { heading: :right, holds_jump: true, tenths })
+  tab = perform(:buckwheat, moves)
+  tab.press("v")
+  played = rehearse(Harvest.buckwheat.level(), moves)
+  leap = leaps(played).first_where(it => it.to > 171) else panic("she's in the air by then")
+  expect stretches(played, leap, :bumping).has(Span { from: 163, to: 171 })
+  expect not played.has_fluttered()
+
+  picture = pictures_at(tab, played, leap.to)[Int(Viewpoint.room)]
+  for tick in 164..=171 { expect picture.color_at(picture.bee_at(tick)) == white }
+  expect picture.ring_at(164) == List.filled(12, white)
+  expect picture.ring_at(171) == List.filled(12, white)
 }
 
 test "a flutter is a row of white beads in both pictures, and no part of a solid line" {
