@@ -1,13 +1,15 @@
 // Reads the replay's two pictures back, and compares them with the recording. The positions here
 // are worked out from the frames, and not by the Scene that the painters use.
 import math { tau }
+import random
 import test_tabs { BrowserTab, css, wait }
 import ./helpers { Move, flutter_into_comb, open_game, open_menu, perform, rehearse, rgb_at }
-import ./rules/bee { Controls }
+import ./rules/bee { Controls, Heading }
 import ./rules/examples { example }
 import ./rules/harvests { Harvest }
 import ./rules/honey { Cell }
 import ./rules/leaps { Span, leaps, stretches }
+import ./rules/level { Level }
 import ./rules/plane { Vector }
 import ./rules/run { Run }
 import ./rules/scene { Viewpoint }
@@ -229,6 +231,58 @@ test "a scrape along a comb is a white line, with a ring at each end" {
   for tick in 164..=171 { expect picture.color_at(picture.bee_at(tick)) == white }
   expect picture.ring_at(164) == List.filled(12, white)
   expect picture.ring_at(171) == List.filled(12, white)
+}
+
+// Draws random moves until they have her bump for several ticks in a row, which few do.
+fn rough_moves(level: Level, seed: Int) -> List<Move> {
+  var dice = random.new(seed)
+  loop {
+    moves = List.filled_by(4, _ => Move {
+      heading: Heading.all[dice.below(3)],
+      holds_jump: true,
+      tenths: 1 + dice.below(14),
+    })
+
+    // It's much quicker to try them without the honey first.
+    if has_scrape(rehearse(Level { ..level, cells: [] }, moves))
+        and has_scrape(rehearse(level, moves)) {
+      return moves
+    }
+  }
+}
+
+fn has_scrape(played: Run) -> Bool {
+  leaps(played).any(leap => stretches(played, leap, :bumping).any(span => span.to - span.from >= 5))
+}
+
+// Only a trail is both this bright and this blue, whether it's white or a leap's color.
+fn is_trail(color: Color) -> Bool {
+  color.2 >= 0x8a and max(max(color.0, color.1), color.2) >= 240
+}
+
+test "however she plays, her trail has no hole in either picture, but for those between beads" {
+  set_time_limit(3m)
+  level = Harvest.buckwheat.level()
+  moves = rough_moves(level, each(1, 2, 3)) + [Move { tenths: 5 }]
+  (tab, played) = (perform(:buckwheat, moves), rehearse(level, moves))
+  tab.press("v")
+  var bumps_seen = 0
+  for leap in leaps(played) {
+    for picture in pictures_at(tab, played, leap.to) {
+      for tick in leap.from + 1..leap.to {
+        bee = played.frames[tick].bee
+        point = (picture.bee_at(tick - 1) + picture.bee_at(tick)) / 2.0
+        if picture.is_behind_bee(point) or (bee.is_fluttering and bee.motion == :flying) {
+          continue
+        }
+
+        expect is_trail(picture.color_at(point))
+        if bee.motion == :bumping { bumps_seen += 1 }
+      }
+    }
+  }
+
+  expect bumps_seen >= 3
 }
 
 test "a flutter is a row of white beads in both pictures, and no part of a solid line" {
