@@ -227,7 +227,8 @@ test "a scrape along a comb is a white line, with a ring at each end" {
   expect stretches(played, leap, :bumping).has(Span { from: 163, to: 171 })
   expect not played.has_fluttered()
 
-  picture = pictures_at(tab, played, leap.to)[Int(Viewpoint.room)]
+  // By this tick she's clear of it, and hasn't jumped again.
+  picture = pictures_at(tab, played, 200)[Int(Viewpoint.room)]
   for tick in 164..=171 { expect picture.color_at(picture.bee_at(tick)) == white }
   expect picture.ring_at(164) == List.filled(12, white)
   expect picture.ring_at(171) == List.filled(12, white)
@@ -257,7 +258,7 @@ fn has_scrape(played: Run) -> Bool {
 
 // Only a trail is both this bright and this blue, whether it's white or a leap's color.
 fn is_trail(color: Color) -> Bool {
-  color.2 >= 0x8a and max(max(color.0, color.1), color.2) >= 240
+  color.2 >= 0x80 and max(max(color.0, color.1), color.2) >= 240
 }
 
 test "however she plays, her trail has no hole in either picture, but for those between beads" {

@@ -28,7 +28,7 @@ pub fn paint_trails(brush: Pen, scene: Scene, spans: [Span], viewpoint: Viewpoin
 }
 
 // She coasts along a solid line, and flutters along a row of white beads. A white ring marks a
-// bump.
+// bump. Where she scrapes along a comb, a thin white line joins her first bump to her last.
 fn paint_leap(brush: Pen, scene: Scene, leap: Span, viewpoint: Viewpoint, width: F64, color: Str) {
   brush.begin_path()
   for span in stretches(scene.run, leap, :coasting) { line(brush, path(scene, span, viewpoint)) }
@@ -47,8 +47,9 @@ fn paint_leap(brush: Pen, scene: Scene, leap: Span, viewpoint: Viewpoint, width:
 
   brush.begin_path()
   for span in stretches(scene.run, leap, :bumping) {
-    if span.to <= scene.tick() {
-      circle(brush, scene.at(F64(span.to)).bee(viewpoint), width * 1.5)
+    line(brush, path(scene, span, viewpoint))
+    for tick in [span.from + 1, span.to] {
+      if tick <= scene.tick() { circle(brush, scene.at(F64(tick)).bee(viewpoint), width * 1.5) }
     }
   }
 
