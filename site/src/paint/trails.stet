@@ -49,7 +49,9 @@ fn paint_leap(brush: Pen, scene: Scene, leap: Span, viewpoint: Viewpoint, width:
   for span in stretches(scene.run, leap, :bumping) {
     line(brush, path(scene, span, viewpoint))
     for tick in [span.from + 1, span.to] {
-      if tick <= scene.tick() { circle(brush, scene.at(F64(tick)).bee(viewpoint), width * 1.5) }
+      if tick <= scene.tick() {
+        circle(brush, scene.at(F64(tick)).bee(viewpoint), width * 1.5)
+      }
     }
   }
 
