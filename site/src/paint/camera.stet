@@ -23,11 +23,15 @@ pub fn Camera.following(self, bee: Vector, seconds: F64) -> Camera {
   goal = Camera.behind(bee)
   turning = 1.0 - (-seconds * min(bee.length() / 120.0, 5.0)).exp()
   gliding = 1.0 - (-seconds * 4.0).exp()
-  Camera {
+  moved = Camera {
     down: @down + turn_between(@down, goal.down) * turning,
     distance: mix(@distance, goal.distance, gliding),
     reach: mix(@reach, goal.reach, gliding),
   }
+
+  // If she outruns it, it pulls back as far as it must.
+  seen = (bee - moved.middle()).turned(-moved.down)
+  Camera { ..moved, reach: max(moved.reach, max(seen.x.abs() + margin, seen.y.abs() + margin)) }
 }
 
 // Whether a picture of some shape would leave out part of her. The one that shows least is square.
