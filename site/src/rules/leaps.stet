@@ -98,7 +98,7 @@ pub fn stretches(run: Run, leap: Span, doing: Doing) -> List<Span> {
   found
 }
 
-// The replay never passes off a bent path as coasting, and never hides a flutter.
+// The replay never passes off a bent path as coasting, and never hides a flutter or a bump.
 pub proof fn stretches_are_honest(run: Run, leap: Span) {
   require 0 <= leap.from <= leap.to < run.frames.size
 
@@ -108,9 +108,12 @@ pub proof fn stretches_are_honest(run: Run, leap: Span) {
     }
   }
 
+  // This doesn't go by `is_doing`, so that a slip there is caught.
   claim every tick in leap.from + 1..=leap.to {
-    run.frames[tick].bee.is_fluttering
-      == any span in stretches(run, leap, :fluttering) { span.from < tick <= span.to }
+    bee = run.frames[tick].bee
+    covers(stretches(run, leap, :coasting), tick) == bee.is_coasting()
+      and covers(stretches(run, leap, :fluttering), tick) == bee.is_fluttering
+      and covers(stretches(run, leap, :bumping), tick) == (bee.motion == :bumping)
   }
 
   prove every span in stretches(run, leap, :coasting) {
@@ -120,6 +123,10 @@ pub proof fn stretches_are_honest(run: Run, leap: Span) {
   } by {
     coasting_is_straight(run, span.from, tick)
   }
+}
+
+spec fn covers(spans: [Span], tick: Int) -> Bool {
+  any span in spans { span.from < tick <= span.to }
 }
 
 // Where she was at each tick of a span, up to the scene's time.
