@@ -1,6 +1,6 @@
 // What the page tests share.
 import test_tabs { BrowserTab, css, open_tab, wait }
-import ./rules/bee { Heading }
+import ./rules/bee { Controls, Heading }
 import ./rules/harvests { Harvest }
 import ./rules/level { Level }
 import ./rules/pad { Pad }
@@ -88,6 +88,17 @@ pub fn rehearse(level: Level, moves: [Move]) -> Run {
 
     if move.holds_jump { pad.press("space", :jump) }
     for _ in 0..6 * move.tenths { played.advance(pad.take_controls(level, played.now())) }
+  }
+
+  played
+}
+
+// "Hop N" is a run of Clover. She stands still for N ticks, and then jumps whenever she can.
+pub fn hop(still_ticks: Int) -> Run {
+  var played = Run(Harvest.clover.level())
+  while not played.is_over() {
+    jumps = played.ticks() >= still_ticks and played.now().bee.is_standing()
+    played.advance(Controls { jumps })
   }
 
   played

@@ -12,6 +12,9 @@ pub const last_tick = 5 * 60 * ticks_per_second
 pub type Run {
   pub readonly level: Level,
   pub readonly frames: List<Frame>,
+  // What she was asked to do, from each frame to the next. The rest follows from this and the
+  // level.
+  pub readonly controls: List<Controls>,
   // Each of the level's cells has its drop here, or none while it's full.
   pub readonly drops: List<Drop?>,
 }
@@ -24,6 +27,27 @@ pub type Run {
   claim are_grains_of(@level, @frames[@frames.size - 1].pollen)
   claim @drops.size == @level.cells.size
   claim every i in 0..@drops.size { left_on_time(@level.cells[i], @drops[i], @frames) }
+  claim @controls.size == @frames.size - 1
+  claim identical(@frames[0], Frame.first(@level))
+  claim every tick in 0..@controls.size {
+    is_step(@level, @drops, @frames[tick], @controls[tick], @frames[tick + 1])
+  }
+
+// Whether `after` is just what those controls make of `before`, given the honey that was loose.
+spec fn is_step(
+  level: Level,
+  drops: [Drop?],
+  before: Frame,
+  controls: Controls,
+  after: Frame,
+) -> Bool {
+  moved = before.next(level, controls)
+  is_hit = any drop in drops {
+    drop is some(loose) and loose.tick <= before.drum.tick and splatters(loose, moved)
+  }
+
+  identical(after, if is_hit { Frame { ..moved, bee: moved.bee.gummed() } } else { moved })
+}
 
 // A cell is full until the first tick whose spin is strong enough, and its drop leaves from it
 // at that tick.
@@ -45,7 +69,7 @@ pub fn Run.new(level: Level) -> Run {
   first = Frame.first(level)
   var drops: List<Drop?> = List.filled(level.cells.size, none)
   honey.shake(level.cells, edit drops, first.drum)
-  Run { level, frames: [first], drops }
+  Run { level, frames: [first], controls: [], drops }
 }
 
 pub fn Run.now(self) -> read Frame { @frames[@frames.size - 1] }
@@ -65,6 +89,7 @@ pub fn Run.advance(edit self, controls: Controls) {
   claim every tick in 0..old @frames.size { identical(@frames[tick], (old @frames)[tick]) }
   claim every i in 0..@drops.size { (old @drops)[i] is none or @drops[i] == (old @drops)[i] }
   claim identical(@level, old @level)
+  claim @controls == if old @is_over() { old @controls } else { old @controls + [controls] }
 
   // No flutter is recorded that wasn't asked for.
   claim if not old @is_over() and @now().bee.is_fluttering { controls.flutters }
@@ -84,6 +109,17 @@ pub fn Run.advance(edit self, controls: Controls) {
 
   honey.shake(@level.cells, edit @drops, frame.drum)
   @frames.push(frame)
+  @controls.push(controls)
+}
+
+// The run that those controls make. Any that are left when it's over are ignored.
+pub fn play_back(level: Level, controls: [Controls]) -> Run {
+  claim identical(result.level, level) and result.controls.is_prefix_of(controls)
+  claim result.controls.size == controls.size or result.is_over()
+
+  var run = Run(level)
+  for next in controls { run.advance(next) }
+  run
 }
 
 // A drop that brushes her leaves honey on her wings, but neither of them is knocked off course.
@@ -116,4 +152,28 @@ pub proof fn flight_is_straight_without_flutter(run: Run, from: Int, to: Int) {
   claim is_continued(run.frames[from].bee.flight, run.frames[to].bee.flight, to - from)
 
   if to > from { flight_is_straight_without_flutter(run, from, to - 1) }
+}
+
+// Two runs of one level are the same up to a tick, if their controls have been.
+proof fn agree_until(a: Run, b: Run, end: Int) {
+  require identical(a.level, b.level), 0 <= end <= min(a.ticks(), b.ticks())
+  require every tick in 0..end { a.controls[tick] == b.controls[tick] }
+
+  claim every tick in 0..=end { identical(a.frames[tick], b.frames[tick]) }
+  claim every i in 0..a.drops.size { left_by(a.drops[i], end) == left_by(b.drops[i], end) }
+
+  if end > 0 { agree_until(a, b, end - 1) }
+}
+
+spec fn left_by(drop: Drop?, tick: Int) -> Drop? {
+  if drop is some(loose) and loose.tick <= tick { loose } else { none }
+}
+
+// A run's controls make that very run again: each frame, and each drop of honey.
+pub proof fn plays_back_exactly(played: Run) {
+  claim if play_back(played.level, played.controls) returns again { identical(again, played) }
+
+  if play_back(played.level, played.controls) returns again {
+    agree_until(again, played, again.ticks())
+  }
 }

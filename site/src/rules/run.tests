@@ -1,4 +1,5 @@
 import random
+import ../helpers { hop }
 import ./bee { Heading, grooming_ticks }
 import ./comb { Comb, ring }
 import ./crank { Crank }
@@ -39,6 +40,13 @@ test "whatever the player does, the bee is never inside a comb or the wall" (
   expect_sound(run)
 }
 
+test "a run's controls play it back exactly, honey included" (presses: List<(Controls, Ticks)>) {
+  var run = Run(busy_drum())
+  for (controls, ticks) in presses { run.hold(controls, ticks) }
+  again = play_back(run.level, run.controls)
+  expect again.frames == run.frames and again.drops == run.drops
+}
+
 test "a long bout of mashing keys never puts her inside a comb, or leaves her stuck in the air" {
   var run = Run(each(Harvest.all).level())
   var dice = random.new(each(1, 2, 3, 4))
@@ -69,6 +77,7 @@ test "a run ends at the axle, and records nothing more" {
 
   // She has 312 units to go at 10 a tick, from a drum that has barely begun to turn.
   expect run.is_won() and run.ticks() == 33 and not run.has_fluttered()
+  expect run.controls.size == 33
 }
 
 test "a run ends after five minutes" {
@@ -92,4 +101,19 @@ test "a drop that brushes her gums her wings, and one that misses doesn't" {
   var run = Run(Level { wall: 800.0, crank: brisk, cells })
   run.hold(Controls {}, 120)
   expect run.frames.any(frame => frame.bee.gum == grooming_ticks) == hits
+}
+
+test "each Hop reaches the axle when it should, with its pollen and its emptied cells" {
+  (still, ticks, pollen, emptied) = each(
+    (54, 387, 0, 122),
+    (55, 388, 0, 122),
+    (60, 394, 0, 122),
+    (35, 445, 0, 123),
+    (36, 445, 0, 123),
+    (0, 518, 1, 127),
+  )
+
+  run = hop(still)
+  expect run.is_won() and run.ticks() == ticks and run.now().pollen.size == pollen
+  expect run.drops.count(drop => drop is not none) == emptied
 }
