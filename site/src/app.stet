@@ -3,7 +3,7 @@ import ./game
 import ./keys
 import ./menu { Menu }
 import ./play { Play }
-import ./review { Example, Review }
+import ./review { Best, Example, Review }
 import ./speaker { Speaker, WebAudio }
 
 with Speaker = WebAudio {}
@@ -15,6 +15,7 @@ view Page() {
       :playing | :paused => <Play/>
       :replay => <Review/>
       :example => <Example/>
+      :best(won) => <Best recording={won}/>
     }
     <tooltips.Tooltips/>
   </main>

@@ -1,5 +1,6 @@
 // The game that's being played: which drum it's in, its run so far, and what the player holds.
 import ./honors
+import ./kept
 import ./paint/camera { Camera }
 import ./rules/flight { tick_seconds }
 import ./rules/harvests { Harvest }
@@ -12,7 +13,7 @@ import ./sound
 // The game stays on the screen for this many ticks after it's over, and then the replay begins.
 const curtain_ticks = 100.0
 
-pub type Screen = menu | playing | paused | replay | example
+pub type Screen = menu | playing | paused | replay | example | best(Run)
 
 pub var screen = Screen.menu
 pub var harvest = Harvest.clover
@@ -70,7 +71,10 @@ pub fn play_for(seconds: F64) {
     controls = @buttons.take_controls(@current.level, @current.now())
     @current.advance(controls)
     sound.play_latest(@current)
-    if score_of(@current) is some(score) { honors.record(@harvest, score) }
+    if score_of(@current) is some(score) {
+      honors.record(@harvest, score)
+      kept.keep_if_quickest(@harvest, @current)
+    }
   }
 
   @lens = @lens.following(Scene { run: @current, time: @time }.bee(:drum), seconds)

@@ -5,6 +5,7 @@ import ./rules/harvests { Harvest }
 import ./rules/level { Level }
 import ./rules/pad { Pad }
 import ./rules/run { Run }
+import ./rules/tape
 
 // A small window is quicker to paint, and ten frames a second is the slowest rate at which the game
 // still keeps time.
@@ -102,4 +103,35 @@ pub fn hop(still_ticks: Int) -> Run {
   }
 
   played
+}
+
+// Plays Hop N in a game of Clover that has just begun, as far as its replay. A frame is six ticks,
+// and a press that's less than that before a landing makes her jump as soon as she's down.
+pub fn play_hop(tab: BrowserTab, still_ticks: Int) {
+  wait(100ms * (still_ticks / 6))
+  if still_ticks % 6 != 0 {
+    tab.set_frame_rate(60)
+    wait(17ms * (still_ticks % 6))
+    tab.set_frame_rate(10)
+  }
+
+  played = hop(still_ticks)
+  for tick in still_ticks..played.ticks() by 6 {
+    if played.controls[tick..min(tick + 6, played.ticks())].any(it => it.jumps) {
+      tab.press("space")
+    }
+
+    wait(100ms)
+  }
+
+  wait(1800ms)
+}
+
+// Stores a run as the browser would have kept it.
+pub fn keep(tab: BrowserTab, harvest: Harvest, played: Run) {
+  tab.store(:local, "run/{harvest.name}", tape.write(played.controls))
+}
+
+pub fn has_kept(tab: BrowserTab, harvest: Harvest, played: Run) -> Bool {
+  tab.stored(:local, "run/{harvest.name}") == tape.write(played.controls)
 }

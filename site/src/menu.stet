@@ -3,6 +3,7 @@ import browser
 import ./frames { each_frame }
 import ./game
 import ./honors { Honors }
+import ./kept
 import ./paint/picture
 import ./rules/examples { example }
 import ./rules/flight { tick_seconds }
@@ -12,6 +13,8 @@ import ./rules/scene { Scene }
 import ./rules/scores { Score }
 
 pub view Menu() {
+  live best = kept.run_in(game.harvest)
+
   <section class="menu">
     <div class="words">
       <hgroup>
@@ -29,6 +32,7 @@ pub view Menu() {
           "Play {game.harvest.title}"
         </button>
         <button on.click={game.show(:example)}>"Watch a bee do it"</button>
+        if @best is some(won) { <button on.click={game.show(:best(won))}>"Watch your best"</button> }
       </div>
       <small class="legend">
         "Honors to earn:"

@@ -1,6 +1,7 @@
 // The screen around a replay, which says how the run went and what to do next.
 import ./game
 import ./honors { Honors }
+import ./kept
 import ./replay { Replay }
 import ./rules/examples { example }
 import ./rules/level { pollen_count }
@@ -43,6 +44,12 @@ pub view Example() {
   </Sheet>
 }
 
+pub view Best(recording: Run) {
+  <Sheet title="Your best run" recording={recording}>
+    <button class="primary" on.click={game.start(game.harvest)}>"Play {game.harvest.title}"</button>
+  </Sheet>
+}
+
 // The section takes the focus, so that a last press of Space doesn't land on a button.
 view Sheet(title: Str, recording: Run, children: view()) {
   <section class="review" tabindex="-1" autofocus aria-label="Replay">
@@ -51,8 +58,9 @@ view Sheet(title: Str, recording: Run, children: view()) {
         <h1>{title}</h1>
         <p>
           <span id="summary">"{game.harvest.title} · {summary(recording)}"</span>
-          if game.screen == :replay and score_of(recording) is some(score) {
-            <Standing score={score}/>
+          if score_of(recording) is some(score) {
+            if game.screen == :replay { <Standing score={score}/> }
+            if game.screen is :best(_) { <Earned score={score}/> }
           }
         </p>
       </hgroup>
@@ -70,4 +78,11 @@ view Standing(score: Score) {
   if honors.best_in(game.harvest) is some(best) {
     <span class="best">"Your best is {readings.clock(best.ticks)}"</span>
   }
+  if kept.has_failed { <span role="alert">"This browser wouldn't keep this run."</span> }
+}
+
+// For a run whose time isn't in the title.
+view Earned(score: Score) {
+  <span id="earned">"Reached the axle in {readings.clock(score.ticks)}"</span>
+  <Honors score={score}/>
 }

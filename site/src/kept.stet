@@ -1,0 +1,28 @@
+// The run that the browser keeps for each drum. Each has a key of its own, so that one that can't
+// be read harms no other.
+import storage
+import ./rules/harvests { Harvest }
+import ./rules/keeping
+import ./rules/run { Run }
+import ./rules/tape
+
+const prefix = "run/"
+
+var tapes = read_all()
+live other_tabs = storage.watch(prefix, on.outside_change: @tapes = read_all())
+
+// Whether the latest win should have been kept, and the browser refused.
+pub var has_failed = false
+
+fn read_one(harvest: Harvest) -> Text { Storage.get(:local, prefix + harvest.name) else "" }
+
+fn read_all() -> List<Text> { Harvest.all.map(read_one) }
+
+pub fn run_in(harvest: Harvest) -> Run? { tape.win_on(harvest.level(), @tapes[Int(harvest)]) }
+
+// It's compared with what's stored now, since another tab may have kept a quicker one.
+pub fn keep_if_quickest(harvest: Harvest, played: Run) {
+  @has_failed = keeping.replacement(read_one(harvest), played) is some(text)
+    and not Storage.set(:local, prefix + harvest.name, text)
+  @tapes = read_all()
+}
