@@ -9,6 +9,7 @@
   --cream: #fff3d6;
   --faint: #cdb896;
   --pollen: #ff8ad8;
+  --ghost: #d7e8ff;
   --panel: rgb(22 14 8 / 0.84);
   --edge: rgb(255 226 160 / 0.2);
 }

@@ -2,9 +2,11 @@
 import ./honors
 import ./kept
 import ./paint/camera { Camera }
+import ./rivals
 import ./rules/flight { tick_seconds }
 import ./rules/harvests { Harvest }
 import ./rules/pad { Button, Pad }
+import ./rules/race { Rival }
 import ./rules/run { Run }
 import ./rules/scene { Scene }
 import ./rules/scores { score_of }
@@ -18,6 +20,9 @@ pub type Screen = menu | playing | paused | replay | example | best(Run)
 pub var screen = Screen.menu
 pub var harvest = Harvest.clover
 pub var current = Run(Harvest.clover.level())
+
+// It's settled as a race begins, so a win that's kept doesn't become its own rival.
+pub var rival: Rival? = none
 pub var buttons = Pad()
 pub var lens = Camera.whole_drum(860.0)
 
@@ -33,6 +38,7 @@ pub fn choose(chosen: Harvest) { @harvest = chosen }
 pub fn start(chosen: Harvest) {
   @harvest = chosen
   @current = Run(chosen.level())
+  @rival = rivals.chosen_in(chosen)
   @lens = Camera.whole_drum(@current.level.wall)
   @spare = 0.0
   sound.chirp()

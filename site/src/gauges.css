@@ -31,6 +31,20 @@ strong {
   color: var(--pollen);
 }
 
+.racing {
+  position: absolute;
+  top: 76px;
+  left: 12px;
+  margin: 0;
+  padding: 0.2rem 0.9rem;
+  color: var(--ghost);
+  font-size: 0.85rem;
+}
+
+.racing strong {
+  font-size: inherit;
+}
+
 .spin {
   position: absolute;
   top: 12px;
@@ -74,5 +88,23 @@ strong {
     top: 76px;
     left: 12px;
     translate: none;
+  }
+
+  .racing {
+    top: 140px;
+  }
+}
+
+@media (width < 360px) {
+  .gauges {
+    padding-inline: 0.5rem 0;
+  }
+
+  .gauges > div {
+    min-width: 3.7rem;
+  }
+
+  dd {
+    font-size: 0.95rem;
   }
 }

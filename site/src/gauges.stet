@@ -16,6 +16,14 @@ pub view Gauges() {
   </dl>
 }
 
+pub view Racing() {
+  if game.rival is some(rival) {
+    <p class="racing panel">
+      "Racing {rival.whose.phrase} " <strong>{readings.clock(rival.run.ticks())}</strong>
+    </p>
+  }
+}
+
 // The arrow points the way that the floor is carrying her.
 pub view Spin() {
   live tick = game.current.now().drum.tick

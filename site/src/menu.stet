@@ -5,6 +5,7 @@ import ./game
 import ./honors { Honors }
 import ./kept
 import ./paint/picture
+import ./rivals { RaceAgainst }
 import ./rules/examples { example }
 import ./rules/flight { tick_seconds }
 import ./rules/harvests { Harvest }
@@ -27,6 +28,7 @@ pub view Menu() {
       <div class="drums" role="group" aria-label="Drums">
         for harvest in Harvest.all { <Choice harvest={harvest}/> }
       </div>
+      <RaceAgainst/>
       <div class="row">
         <button class="primary" autofocus on.click={game.start(game.harvest)}>
           "Play {game.harvest.title}"

@@ -4,7 +4,7 @@ import icons { Icon }
 import widgets/dialog
 import ./frames { each_frame }
 import ./game
-import ./gauges { Gauges, Spin }
+import ./gauges { Gauges, Racing, Spin }
 import ./keys { KeyList }
 import ./paint/bee { paint_bee }
 import ./paint/camera { Camera }
@@ -57,6 +57,7 @@ pub view Play() {
     ></canvas>
     <Gauges/>
     <Spin/>
+    <Racing/>
     <nav class="tools" aria-label="Game">
       <button
         class="icon"

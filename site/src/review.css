@@ -31,3 +31,7 @@ p {
   color: var(--faint);
   font-size: 0.9rem;
 }
+
+#verdict {
+  color: var(--ghost);
+}

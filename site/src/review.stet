@@ -74,6 +74,9 @@ view Sheet(title: Str, recording: Run, children: view()) {
 }
 
 view Standing(score: Score) {
+  if game.rival is some(rival) and rival.verdict(game.current) is some(verdict) {
+    <strong id="verdict">{verdict}</strong>
+  }
   <Honors score={score}/>
   if honors.best_in(game.harvest) is some(best) {
     <span class="best">"Your best is {readings.clock(best.ticks)}"</span>

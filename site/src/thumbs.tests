@@ -48,13 +48,15 @@ test "the other thumb jumps and flutters while the first goes on running" {
 
 test "every screen fits a phone, upright or on its side" {
   set_time_limit(3m)
-  (width, height) = each((360, 640), (740, 360))
+  (width, height) = each((320, 568), (360, 640), (740, 360))
   tab = open_phone(width: width, height: height)
   expect not tab.overflows_horizontally(css("html"))
+  tab.tap("The example")
   tab.tap("Watch a bee do it")
   expect not tab.overflows_horizontally(css("html"))
   tab.tap("Try it yourself")
-  boxes = tab.bounding_boxes(css(".gauges, .spin, .tools, .map, .advice p, .rocker, .jump"))
+  boxes =
+    tab.bounding_boxes(css(".gauges, .spin, .racing, .tools, .map, .advice p, .rocker, .jump"))
   for i, box in boxes {
     expect box.x + box.width <= F64(width) and boxes[..i].all(other => not other.overlaps(box))
   }
