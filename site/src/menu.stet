@@ -34,7 +34,9 @@ pub view Menu() {
           "Play {game.harvest.title}"
         </button>
         <button on.click={game.show(:example)}>"Watch a bee do it"</button>
-        if @best is some(won) { <button on.click={game.show(:best(won))}>"Watch your best"</button> }
+        if @best is some(won) {
+          <button on.click={game.show(:best(won))}>"Watch your best"</button>
+        }
       </div>
       <small class="legend">
         "Honors to earn:"

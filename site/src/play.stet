@@ -8,6 +8,7 @@ import ./gauges { Gauges, Racing, Spin }
 import ./keys { KeyList }
 import ./paint/bee { paint_bee }
 import ./paint/camera { Camera }
+import ./paint/ghost { paint_ghost }
 import ./paint/guide
 import ./paint/map { paint_map }
 import ./paint/picture
@@ -22,6 +23,7 @@ fn paint_stage(canvas: HTMLCanvasElement) {
   brush = picture.aim(canvas, game.lens) else return
   scene = Scene { run: game.current, time: game.time }
   picture.paint_close_up(brush, game.lens, scene, game.harvest)
+  paint_ghost(brush, scene, game.rival, :drum, 1.1)
   if not game.current.is_over() {
     now = game.current.now()
     forecast = now.forecast(scene.run.level, game.buttons.heading(), forecast_ticks)
@@ -38,7 +40,7 @@ fn paint_stage(canvas: HTMLCanvasElement) {
 fn paint_corner_map(canvas: HTMLCanvasElement) {
   overview = Camera { ..Camera.whole_drum(game.current.level.wall), down: game.lens.down }
   brush = picture.aim(canvas, overview) else return
-  paint_map(brush, Scene { run: game.current, time: game.time })
+  paint_map(brush, Scene { run: game.current, time: game.time }, game.rival)
 }
 
 pub view Play() {

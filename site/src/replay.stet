@@ -7,6 +7,7 @@ import ./paint/trails { leap_color }
 import ./rules/flight { tick_seconds }
 import ./rules/harvests { Harvest }
 import ./rules/leaps { Span }
+import ./rules/race { Rival }
 import ./rules/readings
 import ./rules/run { Run }
 import ./rules/scene { Scene, Viewpoint }
@@ -20,7 +21,7 @@ table Speed | label: Str | factor: F64 {
   fast      | "3×"       | 3.0
 }
 
-pub view Replay(recording: Run, harvest: Harvest) {
+pub view Replay(recording: Run, rival: Rival?, harvest: Harvest) {
   live spans = leaps.leaps(recording)
   live end = F64(recording.ticks())
   var time = F64(max((leaps.leaps(recording).first()?.from else 0) - lead_in, 0))
@@ -58,6 +59,7 @@ pub view Replay(recording: Run, harvest: Harvest) {
     for viewpoint in Viewpoint.all {
       <Picture
         recording={recording}
+        rival={rival}
         harvest={harvest}
         spans={@spans}
         time={@time}
@@ -134,7 +136,14 @@ table heading_for(viewpoint: Viewpoint) -> Str {
   :room => "From above, they're straight"
 }
 
-view Picture(recording: Run, harvest: Harvest, spans: [Span], time: F64, viewpoint: Viewpoint) {
+view Picture(
+  recording: Run,
+  rival: Rival?,
+  harvest: Harvest,
+  spans: [Span],
+  time: F64,
+  viewpoint: Viewpoint,
+) {
   live current = leaps.latest(spans, time)
 
   // A replay that has stopped is painted again only if its size changes.
@@ -144,7 +153,7 @@ view Picture(recording: Run, harvest: Harvest, spans: [Span], time: F64, viewpoi
     wanted = (time, Int(canvas.client_width))
     if @painted == wanted { return }
     @painted = wanted
-    picture.paint_overview(canvas, Scene { run: recording, time }, spans, viewpoint, harvest)
+    picture.paint_overview(canvas, Scene { run: recording, time }, rival, spans, viewpoint, harvest)
   }
 
   <figure class="from-{viewpoint.name}">

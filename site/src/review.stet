@@ -5,6 +5,7 @@ import ./kept
 import ./replay { Replay }
 import ./rules/examples { example }
 import ./rules/level { pollen_count }
+import ./rules/race { Rival }
 import ./rules/readings
 import ./rules/run { Run }
 import ./rules/scores { Score, score_of }
@@ -26,7 +27,7 @@ fn summary(played: Run) -> Text {
 }
 
 pub view Review() {
-  <Sheet title={headline(game.current)} recording={game.current}>
+  <Sheet title={headline(game.current)} recording={game.current} rival={game.rival}>
     <button on.click={game.start(game.harvest)}>"Start over"</button>
     if not game.current.is_over() {
       <button class="primary" on.click={game.show(:playing)}>"Carry on"</button>
@@ -51,7 +52,7 @@ pub view Best(recording: Run) {
 }
 
 // The section takes the focus, so that a last press of Space doesn't land on a button.
-view Sheet(title: Str, recording: Run, children: view()) {
+view Sheet(title: Str, recording: Run, rival: Rival? = none, children: view()) {
   <section class="review" tabindex="-1" autofocus aria-label="Replay">
     <header>
       <hgroup>
@@ -69,7 +70,7 @@ view Sheet(title: Str, recording: Run, children: view()) {
         children()
       </div>
     </header>
-    <Replay recording={recording} harvest={game.harvest}/>
+    <Replay recording={recording} rival={rival} harvest={game.harvest}/>
   </section>
 }
 
@@ -81,7 +82,9 @@ view Standing(score: Score) {
   if honors.best_in(game.harvest) is some(best) {
     <span class="best">"Your best is {readings.clock(best.ticks)}"</span>
   }
-  if kept.has_failed { <span role="alert">"This browser wouldn't keep this run."</span> }
+  if kept.has_failed {
+    <span role="alert">"This browser wouldn't keep this run."</span>
+  }
 }
 
 // For a run whose time isn't in the title.

@@ -1,5 +1,5 @@
 import test_tabs { wait }
-import ./helpers { flutter_into_comb, open_game, perform }
+import ./helpers { flutter_into_comb, open_game, open_menu, perform }
 
 type Ear {}
 
@@ -44,4 +44,15 @@ test "her wings are heard for as long as she flutters, even against a comb" {
   set_time_limit(3m)
   _ = perform(:lavender, flutter_into_comb)
   expect Speaker.play.calls.count(call => call.args.tone.from == 190.0) == 10
+}
+
+// By then the example has jumped, landed and gathered pollen.
+test "a ghost makes no sound" {
+  set_time_limit(3m)
+  tab = open_menu()
+  tab.click("The example")
+  tab.click("Play Clover")
+  heard = Speaker.play.calls.size
+  wait(4s)
+  expect tab.is_visible("Racing the example 0:08.3") and Speaker.play.calls.size == heard
 }

@@ -3,10 +3,12 @@ import browser
 import ../rules/harvests { Harvest }
 import ../rules/leaps { Span }
 import ../rules/plane { Vector }
+import ../rules/race { Rival }
 import ../rules/scene { Scene, Viewpoint }
 import ./bee { paint_bee }
 import ./camera { Camera }
 import ./drum
+import ./ghost { paint_ghost }
 import ./honey
 import ./pen { Pen, fill_circle, placed }
 import ./room
@@ -62,6 +64,7 @@ pub fn paint_preview(canvas: HTMLCanvasElement, scene: Scene, harvest: Harvest) 
 pub fn paint_overview(
   canvas: HTMLCanvasElement,
   scene: Scene,
+  rival: Rival?,
   leaps: [Span],
   viewpoint: Viewpoint,
   harvest: Harvest,
@@ -73,6 +76,7 @@ pub fn paint_overview(
   paint_lights(brush, scene, viewpoint)
   honey.paint_drops(brush, scene, viewpoint, harvest, 24)
   paint_trails(brush, scene, leaps, viewpoint)
+  paint_ghost(brush, scene, rival, viewpoint, wall / 480.0)
   paint_bee(brush, scene, viewpoint, wall / 480.0)
 }
 

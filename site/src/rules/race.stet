@@ -2,6 +2,7 @@
 // change either of them.
 import ./flight { ticks_per_second }
 import ./run { Run }
+import ./scene { Scene }
 
 pub table Whose | phrase: Str {
   best          | "your best"
@@ -43,3 +44,20 @@ pub fn Rival.verdict(self, mine: Run) -> Text? {
 }
 
 fn seconds(hundredths: Int) -> Text { "{hundredths / 100}.{(hundredths % 100).zero_pad(2)} s" }
+
+// The rival at the moment that `mine` shows, or none once she has reached the axle.
+pub fn Rival.ghost_at(self, mine: Scene) -> Scene? {
+  claim (result is none) == (mine.tick() >= @run.ticks())
+  claim if result is some(ghost) { identical(ghost.run, @run) }
+
+  // It's never at a moment that her own run hasn't reached, and is otherwise at hers exactly.
+  spec last = F64(mine.run.ticks())
+  claim if result is some(ghost) and mine.time > last { ghost.time == last }
+  claim if result is some(ghost) and mine.time <= last { ghost.time == mine.time }
+
+  if mine.tick() >= @run.ticks() { return none }
+
+  // The game's time goes on for a moment after a run is over, but its drum stands still.
+  end = F64(mine.run.ticks())
+  Scene { run: @run, time: if mine.time > end { end } else { mine.time } }
+}

@@ -1,0 +1,134 @@
+// Finds the ghost by comparing a race's pictures with those of the same run against nobody.
+import test_tabs { BrowserTab, css, wait }
+import ./helpers { hop, open_menu, play_hop, rgb_at, seconds_played, text_of }
+import ./rules/examples { example }
+import ./rules/frame { Frame }
+import ./rules/plane { Vector }
+import ./rules/scene { Viewpoint }
+
+with test_tabs
+
+type Color = (Int, Int, Int)
+
+fn race(against: Str) -> BrowserTab {
+  tab = open_menu()
+  tab.click(against)
+  tab.click("Play Clover")
+  tab
+}
+
+// Whether a color is half the ghost's and half what's behind it.
+fn is_veiled(color: Color, behind: Color) -> Bool {
+  (2 * color.0 - behind.0 - 215).abs() <= 6
+    and (2 * color.1 - behind.1 - 232).abs() <= 6
+    and (2 * color.2 - behind.2 - 255).abs() <= 6
+}
+
+fn seen(frame: Frame, viewpoint: Viewpoint) -> Vector {
+  if viewpoint == :room { frame.bee.flight.at.vector() } else { frame.bee.place.vector() }
+}
+
+// The middle of her back, when she's drawn at that size with her feet outward.
+fn back_of(at: Vector, size: F64) -> Vector {
+  at + Vector { y: 18.0 - 19.0 * size }.turned(at.angle())
+}
+
+// For a canvas that shows the whole of Clover. The map isn't opaque, so this is the color on black.
+fn color_on(tab: BrowserTab, canvas: Str, point: Vector) -> Color {
+  half = tab.bounding_box(css(canvas)).width / 2.0
+  color = tab.color_at(css(canvas), half + half * point.x / 930.0, half + half * point.y / 930.0)
+  (color.r * color.a / 255, color.g * color.a / 255, color.b * color.a / 255)
+}
+
+// What one of the replay's pictures shows where the example's bee is, and where she has been.
+data Sample { spot: Color, trail: List<Color>, grains: List<Color> }
+
+fn sample(tab: BrowserTab, tick: Int, viewpoint: Viewpoint) -> Sample {
+  tab.type("Moment", "{tick}")
+  wait(200ms)
+  (canvas, rival) = (".from-{viewpoint.name} canvas", example(:clover))
+  at = seen(rival.frames[min(tick, 500)], viewpoint)
+  passed = List.filled_by(min(tick, 500) / 20, i => seen(rival.frames[20 * i], viewpoint))
+  turn = if viewpoint == :room { hop(0).frames[tick].drum.angle } else { 0.0 }
+  Sample {
+    spot: color_on(tab, canvas, back_of(at, 860.0 / 480.0)),
+    trail: passed.filter(it => (it - at).length() > 90.0).map(it => color_on(tab, canvas, it)),
+    grains: rival.level.pollen.map(grain => color_on(tab, canvas, grain.vector().turned(turn))),
+  }
+}
+
+// Plays Hop 0, and gives the replay's words and both of its pictures at each tick.
+fn replay_against(against: Str, ticks: [Int]) -> (Text, List<Sample>) {
+  tab = race(against)
+  play_hop(tab, 0)
+  tab.resize(2000, 1200)
+  samples = ticks.flat_map(tick => Viewpoint.all.map(viewpoint => sample(tab, tick, viewpoint)))
+  words = "{tab.count(css(".marks span"))} leaps, " + text_of(tab, "#summary, #moment, figcaption")
+  tab.close()
+  (words, samples)
+}
+
+test "both pictures of a replay have the ghost until it's at the axle, and nothing else of it" {
+  set_time_limit(5m)
+  ticks = [300, 499, 500, 510]
+  (raced_words, raced) = replay_against("The example", ticks)
+  (alone_words, alone) = replay_against("Nobody", ticks)
+  expect raced_words == alone_words
+  for i, it in raced {
+    if ticks[i / 2] < 500 {
+      expect is_veiled(it.spot, alone[i].spot) and it.spot != alone[i].spot
+    } else {
+      expect it.spot == alone[i].spot
+    }
+
+    expect it.trail.size > 10 and it.trail == alone[i].trail and it.grains == alone[i].grains
+  }
+}
+
+// At 0:03.5 the picture is at tick 209, and the camera has settled 692 from the axle.
+// This gives the colors of the ghost's spot in the game and on the map, and then of the first
+// grain.
+fn colors_in_game(tab: BrowserTab) -> List<Color> {
+  tab.resize(800, 800)
+  wait(100ms)
+  expect seconds_played(tab) == 3.5 and text_of(tab, "#pollen") == "0 of 3"
+  rival = example(:clover)
+  (at, grain) = (seen(rival.frames[209], :drum), rival.level.pollen[0].vector())
+  expect rival.frames[209].pollen.has(0)
+  back = back_of(at, 1.1)
+  colors: List<Color> = [
+    rgb_at(tab, ".stage", 400.0 + back.x, 400.0 + back.y - 692.0),
+    color_on(tab, ".map", at),
+    rgb_at(tab, ".stage", 400.0 + grain.x, 400.0 + grain.y - 692.0),
+    color_on(tab, ".map", grain),
+  ]
+
+  tab.close()
+  colors
+}
+
+test "the game and its map have the ghost at her tick, even after a pause or a replay" {
+  set_time_limit(5m)
+  lone = race("Nobody")
+  wait(3400ms)
+  alone = colors_in_game(lone)
+
+  tab = race("The example")
+  wait(3s)
+  if each("pause", "replay") == "pause" {
+    tab.press("escape")
+  } else {
+    tab.press("v")
+    tab.type("Moment", "0")
+    expect text_of(tab, "h1, #verdict, header button")
+      == "Her run so far|All drums|Start over|Carry on"
+  }
+
+  wait(10s)
+  tab.click("Carry on")
+  expect seconds_played(tab) == 3.0
+  wait(400ms)
+  raced = colors_in_game(tab)
+  expect is_veiled(raced[0], alone[0]) and is_veiled(raced[1], alone[1])
+  expect raced[2..] == [(0xff, 0xe6, 0xf7), (0xff, 0x8a, 0xd8)]
+}
