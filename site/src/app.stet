@@ -3,7 +3,8 @@ import ./game
 import ./keys
 import ./menu { Menu }
 import ./play { Play }
-import ./review { Best, Example, Review }
+import ./review { Best, Example, Friend, Review }
+import ./rules/link
 import ./speaker { Speaker, WebAudio }
 
 with Speaker = WebAudio {}
@@ -11,11 +12,12 @@ with Speaker = WebAudio {}
 view Page() {
   <main class="dark" on.keydown={keys.key_down(event)} on.keyup={keys.key_up(event)}>
     match game.screen {
-      :menu => <Menu/>
+      :menu | :bad_link => <Menu/>
       :playing | :paused => <Play/>
       :replay => <Review/>
       :example => <Example/>
       :best(won) => <Best recording={won}/>
+      :friend(won) => <Friend recording={won} key={link.write(game.harvest, won)}/>
     }
     <tooltips.Tooltips/>
   </main>

@@ -1,10 +1,12 @@
 // The game that's being played: which drum it's in, its run so far, and what the player holds.
+import router
 import ./honors
 import ./kept
 import ./paint/camera { Camera }
 import ./rivals
 import ./rules/flight { tick_seconds }
 import ./rules/harvests { Harvest }
+import ./rules/link
 import ./rules/pad { Button, Pad }
 import ./rules/race { Rival }
 import ./rules/run { Run }
@@ -15,7 +17,8 @@ import ./sound
 // The game stays on the screen for this many ticks after it's over, and then the replay begins.
 const curtain_ticks = 100.0
 
-pub type Screen = menu | playing | paused | replay | example | best(Run)
+// A bad link gives the first screen, with a notice.
+pub type Screen = menu | bad_link | playing | paused | replay | example | best(Run) | friend(Run)
 
 pub var screen = Screen.menu
 pub var harvest = Harvest.clover
@@ -37,8 +40,22 @@ pub fn choose(chosen: Harvest) { @harvest = chosen }
 
 pub fn start(chosen: Harvest) {
   @harvest = chosen
-  @current = Run(chosen.level())
   @rival = rivals.chosen_in(chosen)
+  begin()
+}
+
+pub fn race_friend(won: Run) {
+  @rival = Rival { whose: :friend, run: won }
+  begin()
+}
+
+// A friend stays her rival, but her best may have changed.
+pub fn start_over() {
+  if @rival?.whose == some(:friend) { begin() } else { start(@harvest) }
+}
+
+fn begin() {
+  @current = Run(@harvest.level())
   @lens = Camera.whole_drum(@current.level.wall)
   @spare = 0.0
   sound.chirp()
@@ -49,6 +66,22 @@ pub fn start(chosen: Harvest) {
 pub fn show(next: Screen) {
   @screen = next
   @buttons = Pad()
+
+  // A link stays in the address only while its run shows, or opening it again would do nothing.
+  if next is not :friend(_) and not router.fragment().is_empty() { router.replace("/") }
+}
+
+task open_links {
+  restart on router.fragment()
+
+  if router.fragment().is_empty() {
+    if @screen is :friend(_) { show(:menu) }
+  } else if link.open(router.fragment()) is some((drum, won)) {
+    @harvest = drum
+    show(:friend(won))
+  } else {
+    show(:bad_link)
+  }
 }
 
 pub fn pause() {

@@ -3,6 +3,7 @@ import test_tabs { BrowserTab, css, open_tab, wait }
 import ./rules/bee { Controls, Heading }
 import ./rules/harvests { Harvest }
 import ./rules/level { Level }
+import ./rules/link
 import ./rules/pad { Pad }
 import ./rules/run { Run }
 import ./rules/tape
@@ -134,4 +135,14 @@ pub fn keep(tab: BrowserTab, harvest: Harvest, played: Run) {
 
 pub fn has_kept(tab: BrowserTab, harvest: Harvest, played: Run) -> Bool {
   tab.stored(:local, "run/{harvest.name}") == tape.write(played.controls)
+}
+
+pub fn link_to(harvest: Harvest, won: Run) -> Text { "/#{link.write(harvest, won)}" }
+
+// Opens an address in a browser that has nothing saved.
+pub fn open_elsewhere(address: Str) -> BrowserTab {
+  tab = open_tab(address, browser: "friend")
+  tab.resize(400, 400)
+  tab.set_frame_rate(10)
+  tab
 }

@@ -38,7 +38,7 @@ fn run_shortcut(event: KeyEvent) {
     :pause => game.pause()
     :replay => game.show(:replay)
     :carry_on => game.show(:playing)
-    :start_over => game.start(game.harvest)
+    :start_over => game.start_over()
     :mute => sound.toggle()
   }
 }

@@ -10,6 +10,18 @@
   background: radial-gradient(circle at 70% 50%, #4a2c10, #20140c 65%);
 }
 
+/* It stays in sight when a small screen scrolls down to the Play button. */
+.notice {
+  position: sticky;
+  top: 0;
+  z-index: 1;
+  margin: 0;
+  padding: 0.6rem 1rem;
+  background: #a3300f;
+  font-weight: 700;
+  text-align: center;
+}
+
 .words {
   display: grid;
   gap: 1.4rem;

@@ -114,7 +114,7 @@ view Paused() {
     <div class="choices">
       <button class="primary" autofocus on.click={game.show(:playing)}>"Carry on"</button>
       <button on.click={game.show(:replay)}>"Replay from above"</button>
-      <button on.click={game.start(game.harvest)}>"Start over"</button>
+      <button on.click={game.start_over()}>"Start over"</button>
       <button on.click={game.show(:menu)}>"All drums"</button>
     </div>
   </dialog.Dialog>

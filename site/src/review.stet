@@ -28,7 +28,7 @@ fn summary(played: Run) -> Text {
 
 pub view Review() {
   <Sheet title={headline(game.current)} recording={game.current} rival={game.rival}>
-    <button on.click={game.start(game.harvest)}>"Start over"</button>
+    <button on.click={game.start_over()}>"Start over"</button>
     if not game.current.is_over() {
       <button class="primary" on.click={game.show(:playing)}>"Carry on"</button>
     } else if game.current.is_won() and game.harvest.next() is some(next) {
@@ -51,6 +51,12 @@ pub view Best(recording: Run) {
   </Sheet>
 }
 
+pub view Friend(recording: Run) {
+  <Sheet title="A friend's run" recording={recording}>
+    <button class="primary" on.click={game.race_friend(recording)}>"Race this run"</button>
+  </Sheet>
+}
+
 // The section takes the focus, so that a last press of Space doesn't land on a button.
 view Sheet(title: Str, recording: Run, rival: Rival? = none, children: view()) {
   <section class="review" tabindex="-1" autofocus aria-label="Replay">
@@ -61,7 +67,7 @@ view Sheet(title: Str, recording: Run, rival: Rival? = none, children: view()) {
           <span id="summary">"{game.harvest.title} · {summary(recording)}"</span>
           if score_of(recording) is some(score) {
             if game.screen == :replay { <Standing score={score}/> }
-            if game.screen is :best(_) { <Earned score={score}/> }
+            if game.screen is :best(_) | :friend(_) { <Earned score={score}/> }
           }
         </p>
       </hgroup>

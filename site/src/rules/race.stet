@@ -7,6 +7,7 @@ import ./scene { Scene }
 pub table Whose | phrase: Str {
   best          | "your best"
   example       | "the example"
+  friend        | "your friend"
 }
 
 pub data Rival { whose: Whose, run: Run }
