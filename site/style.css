@@ -77,7 +77,8 @@ button.primary {
   font: inherit;
 }
 
-dialog.paused {
+dialog.paused,
+dialog.by-hand {
   width: min(24rem, 92vw);
   border: 1px solid var(--edge);
   background: #20140c;

@@ -5,9 +5,10 @@ import ./menu { Menu }
 import ./play { Play }
 import ./review { Best, Example, Friend, Review }
 import ./rules/link
+import ./share { BrowserClipboard, Copier }
 import ./speaker { Speaker, WebAudio }
 
-with Speaker = WebAudio {}
+with Speaker = WebAudio {}, Copier = BrowserClipboard {}
 
 view Page() {
   <main class="dark" on.keydown={keys.key_down(event)} on.keyup={keys.key_up(event)}>

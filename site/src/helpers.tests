@@ -146,3 +146,12 @@ pub fn open_elsewhere(address: Str) -> BrowserTab {
   tab.set_frame_rate(10)
   tab
 }
+
+// The address on this site that "Copy link" copies.
+pub fn copy_address(tab: BrowserTab) -> Text {
+  tab.click("Copy link")
+  copied = tab.copied() else panic("nothing was copied")
+  (origin, some(fragment)) = copied.cut_text("/#") else panic("the link has no fragment")
+  expect origin.starts_with("http") and origin.bytes.count(byte => byte == '/') == 2
+  "/#{fragment}"
+}

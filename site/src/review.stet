@@ -9,6 +9,7 @@ import ./rules/race { Rival }
 import ./rules/readings
 import ./rules/run { Run }
 import ./rules/scores { Score, score_of }
+import ./share { CopyLink }
 
 fn headline(played: Run) -> Text {
   if played.is_won() {
@@ -28,6 +29,7 @@ fn summary(played: Run) -> Text {
 
 pub view Review() {
   <Sheet title={headline(game.current)} recording={game.current} rival={game.rival}>
+    if game.current.is_won() { <CopyLink harvest={game.harvest} won={game.current}/> }
     <button on.click={game.start_over()}>"Start over"</button>
     if not game.current.is_over() {
       <button class="primary" on.click={game.show(:playing)}>"Carry on"</button>
@@ -47,6 +49,7 @@ pub view Example() {
 
 pub view Best(recording: Run) {
   <Sheet title="Your best run" recording={recording}>
+    <CopyLink harvest={game.harvest} won={recording}/>
     <button class="primary" on.click={game.start(game.harvest)}>"Play {game.harvest.title}"</button>
   </Sheet>
 }
