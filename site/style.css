@@ -89,3 +89,8 @@ dialog.by-hand {
     display: none;
   }
 }
+
+/* This clears the replay's controls. */
+.toasts {
+  --toasts-inset: auto 1rem 5rem auto;
+}

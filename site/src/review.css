@@ -35,3 +35,14 @@ p {
 #verdict {
   color: var(--ghost);
 }
+
+@media (width < 480px) {
+  .row {
+    flex: 1 0 100%;
+  }
+
+  .row :global(> button) {
+    flex: 1 0 auto;
+    padding-inline: 0.5rem;
+  }
+}

@@ -1,4 +1,5 @@
 // The screen around a replay, which says how the run went and what to do next.
+import browser
 import ./game
 import ./honors { Honors }
 import ./kept
@@ -60,9 +61,10 @@ pub view Friend(recording: Run) {
   </Sheet>
 }
 
-// The section takes the focus, so that a last press of Space doesn't land on a button.
+// The section takes the focus, so that a last press of Space doesn't land on a button. It
+// starts at its title, however far a phone had scrolled down the first screen.
 view Sheet(title: Str, recording: Run, rival: Rival? = none, children: view()) {
-  <section class="review" tabindex="-1" autofocus aria-label="Replay">
+  <section class="review" tabindex="-1" autofocus aria-label="Replay" on.mount={window.scroll_to(0, 0)}>
     <header>
       <hgroup>
         <h1>{title}</h1>

@@ -13,6 +13,7 @@
 button {
   flex: 1 0 auto;
   min-height: 2.25rem;
+  padding-inline: 0.4rem;
 }
 
 button[aria-pressed="false"] {

@@ -1,5 +1,5 @@
 import test_tabs { BrowserTab, css, open_blank_tab, wait }
-import ./helpers { text_of }
+import ./helpers { hop, keep, link_to, play_hop, text_of }
 
 with test_tabs
 
@@ -60,4 +60,33 @@ test "every screen fits a phone, upright or on its side" {
   for i, box in boxes {
     expect box.x + box.width <= F64(width) and boxes[..i].all(other => not other.overlaps(box))
   }
+}
+
+fn expect_in_sight(tab: BrowserTab, selector: Str) {
+  for box in tab.bounding_boxes(css(selector)) {
+    expect 0.0 <= box.x <= 320.0 - box.width and 0.0 <= box.y <= 568.0 - box.height
+  }
+
+  expect not tab.overflows_horizontally(css("html"))
+}
+
+test "on the narrowest phone, a finger can watch, share and race, and what matters is in sight" {
+  set_time_limit(3m)
+  tab = open_phone(width: 320, height: 568)
+  keep(tab, :clover, hop(60))
+  tab.tap("Watch your best")
+  expect_in_sight(tab, "h1, #earned, header button")
+  tab.tap("Copy link")
+  expect tab.is_visible("Link copied")
+
+  tab.visit("/#nonsense")
+  expect_in_sight(tab, ".notice")
+  tab.tap("Nobody")
+  expect_in_sight(tab, ".notice")
+  expect tab.bounding_box(css(".against")).width == 320.0 - 2.0 * 16.0
+  tab.visit(link_to(:clover, hop(0)))
+  expect_in_sight(tab, "h1, #earned, header button")
+  tab.tap("Race this run")
+  play_hop(tab, 54)
+  expect_in_sight(tab, "h1, #verdict, header button")
 }
