@@ -68,6 +68,11 @@ pub fn perform(harvest: Harvest, moves: [Move]) -> BrowserTab {
   tab = open_menu()
   tab.click(harvest.title)
   tab.click("Play {harvest.title}")
+  make_moves(tab, moves)
+  tab
+}
+
+pub fn make_moves(tab: BrowserTab, moves: [Move]) {
   for move in moves {
     if move.heading != :still { tab.key_down(move.heading.name) }
     if move.holds_jump { tab.key_down("space") }
@@ -75,8 +80,6 @@ pub fn perform(harvest: Harvest, moves: [Move]) -> BrowserTab {
     if move.heading != :still { tab.key_up(move.heading.name) }
     if move.holds_jump { tab.key_up("space") }
   }
-
-  tab
 }
 
 // The run that those moves make, without the page.
