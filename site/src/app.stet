@@ -1,14 +1,22 @@
 import widgets/tooltips
 import ./game
+import ./honors
+import ./kept
 import ./keys
 import ./menu { Menu }
 import ./play { Play }
 import ./review { Best, Example, Friend, Review }
 import ./rules/link
 import ./share { BrowserClipboard, Copier }
+import ./sound
 import ./speaker { Speaker, WebAudio }
 
 with Speaker = WebAudio {}, Copier = BrowserClipboard {}
+
+// Only playing changes a time, an honor or a kept run. A replay or a link can't.
+claim never uses honors.record except [game.play_for]
+claim never uses kept.keep_if_quickest except [game.play_for]
+claim never uses Storage.set except [honors.record, kept.keep_if_quickest, sound.toggle]
 
 view Page() {
   <main class="dark" on.keydown={keys.key_down(event)} on.keyup={keys.key_up(event)}>

@@ -16,7 +16,9 @@ import ./rules/scores { Score }
 pub view Menu() {
   live best = kept.run_in(game.harvest)
 
-  if game.screen == :bad_link { <p class="notice" role="alert">"That link doesn't hold a run."</p> }
+  if game.screen == :bad_link {
+    <p class="notice" role="alert">"That link doesn't hold a run."</p>
+  }
   <section class="menu">
     <div class="words">
       <hgroup>

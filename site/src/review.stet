@@ -64,7 +64,13 @@ pub view Friend(recording: Run) {
 // The section takes the focus, so that a last press of Space doesn't land on a button. It
 // starts at its title, however far a phone had scrolled down the first screen.
 view Sheet(title: Str, recording: Run, rival: Rival? = none, children: view()) {
-  <section class="review" tabindex="-1" autofocus aria-label="Replay" on.mount={window.scroll_to(0, 0)}>
+  <section
+    class="review"
+    tabindex="-1"
+    autofocus
+    aria-label="Replay"
+    on.mount={window.scroll_to(0, 0)}
+  >
     <header>
       <hgroup>
         <h1>{title}</h1>
