@@ -40,7 +40,7 @@ pub fn choose(chosen: Harvest) { @harvest = chosen }
 
 pub fn start(chosen: Harvest) {
   @harvest = chosen
-  @rival = rivals.chosen_in(chosen)
+  @rival = rivals.chosen
   begin()
 }
 

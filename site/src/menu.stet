@@ -14,8 +14,6 @@ import ./rules/scene { Scene }
 import ./rules/scores { Score }
 
 pub view Menu() {
-  live best = kept.run_in(game.harvest)
-
   if game.screen == :bad_link {
     <p class="notice" role="alert">"That link doesn't hold a run."</p>
   }
@@ -37,7 +35,7 @@ pub view Menu() {
           "Play {game.harvest.title}"
         </button>
         <button on.click={game.show(:example)}>"Watch a bee do it"</button>
-        if @best is some(won) {
+        if kept.best is some(won) {
           <button on.click={game.show(:best(won))}>"Watch your best"</button>
         }
       </div>

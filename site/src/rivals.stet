@@ -1,7 +1,7 @@
 // Whom the player has chosen to race, and the control that chooses.
+import ./game
 import ./kept
 import ./rules/examples { example }
-import ./rules/harvests { Harvest }
 import ./rules/race { Rival }
 
 table Against | label: Str {
@@ -12,12 +12,11 @@ table Against | label: Str {
 
 var against = Against.best
 
-pub fn chosen_in(harvest: Harvest) -> Rival? {
-  match @against {
-    :best => Rival { whose: :best, run: try kept.run_in(harvest) }
-    :example => Rival { whose: :example, run: example(harvest) }
-    :nobody => none
-  }
+// The rival in the chosen drum. It's live so that starting over doesn't work her run out again.
+pub live chosen: Rival? = match @against {
+  :best => kept.best.map(run => Rival { whose: :best, run })
+  :example => Rival { whose: :example, run: example(game.harvest) }
+  :nobody => none
 }
 
 pub view RaceAgainst() {
