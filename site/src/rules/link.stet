@@ -12,3 +12,12 @@ pub fn open(link: Str) -> (Harvest, Run)? {
   harvest = try Harvest.from_name(name)
   (harvest, try tape.win_on(harvest.level(), text))
 }
+
+// Every win has a link, which gives back its drum and that very run.
+pub proof fn every_win_can_be_shared(harvest: Harvest, won: Run) {
+  require won.is_won(), identical(won.level, harvest.level())
+
+  claim if open(write(harvest, won)) returns opened { identical(opened, some((harvest, won))) }
+
+  tape.every_win_comes_back(won)
+}
