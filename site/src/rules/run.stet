@@ -24,7 +24,7 @@ pub type Run {
   claim @frames[0].bee.is_standing()
   claim every tick in 1..@frames.size { follows(@level, @frames[tick - 1], @frames[tick]) }
   claim every tick in 0..@frames.size - 1 { not @frames[tick].bee.is_at_axle() }
-  claim are_grains_of(@level, @frames[@frames.size - 1].pollen)
+  claim every frame in @frames { are_grains_of(@level, frame.pollen) }
   claim @drops.size == @level.cells.size
   claim every i in 0..@drops.size { left_on_time(@level.cells[i], @drops[i], @frames) }
   claim @controls.size == @frames.size - 1
@@ -110,6 +110,33 @@ pub fn Run.advance(edit self, controls: Controls) {
   honey.shake(@level.cells, edit @drops, frame.drum)
   @frames.push(frame)
   @controls.push(controls)
+}
+
+// Whether there's more to play after that tick.
+pub fn Run.can_go_on_from(self, tick: Int) -> Bool {
+  require 0 <= tick <= @ticks()
+
+  claim result == (tick < last_tick and not @frames[tick].bee.is_at_axle())
+
+  tick < @ticks() or not @is_over()
+}
+
+// The run as it was at that tick. It's cut short, since a long one is slow to play again.
+pub fn Run.until(self, tick: Int) -> Run {
+  require 0 <= tick <= @ticks()
+
+  // Up to that tick it's this very run, and it has nothing that came later.
+  claim identical(result.level, @level) and result.ticks() == tick
+  claim every earlier in 0..=tick { identical(result.frames[earlier], @frames[earlier]) }
+  claim result.controls == @controls[..tick]
+  claim every i in 0..@drops.size { result.drops[i] == left_by(@drops[i], tick) }
+
+  Run {
+    level: @level,
+    frames: @frames[..tick + 1],
+    controls: @controls[..tick],
+    drops: @drops.map(drop => if drop is some(loose) and loose.tick <= tick { drop } else { none }),
+  }
 }
 
 // The run that those controls make. Any that are left when it's over are ignored.

@@ -117,3 +117,37 @@ test "each Hop reaches the axle when it should, with its pollen and its emptied 
   expect run.is_won() and run.ticks() == ticks and run.now().pollen.size == pollen
   expect run.drops.count(drop => drop is not none) == emptied
 }
+
+test "going back and playing on gives the run that those controls make straight through" (
+  tries: List<(Controls, Ticks, Ticks)>,
+) {
+  var run = Run(busy_drum()), given = List<Controls>()
+  for (controls, ticks, back) in tries {
+    run.hold(controls, 2 * ticks)
+    given.grow_by(2 * ticks, controls)
+    tick = max(run.ticks() - back, 0)
+    run = run.until(tick)
+    given.truncate(tick)
+  }
+
+  straight = play_back(run.level, given)
+  expect run.controls == given and run.frames == straight.frames and run.drops == straight.drops
+}
+
+test "at every tick of a win, going back gives just the run that there was then" {
+  won = hop(0)
+  var then = Run(won.level)
+  for tick in 0..=won.ticks() {
+    back = won.until(tick)
+    expect back.frames == then.frames and back.drops == then.drops
+    expect back.controls == then.controls and won.can_go_on_from(tick) == (tick < 518)
+    if tick < won.ticks() { then.advance(won.controls[tick]) }
+  }
+}
+
+test "she can go on from the last tick of an unfinished run, but not once the crank has stopped" {
+  var run = Run(Level { wall: 800.0, crank: brisk })
+  expect run.can_go_on_from(0)
+  run.hold(Controls {}, 18_000)
+  expect run.can_go_on_from(17_999) and not run.can_go_on_from(18_000)
+}
