@@ -57,6 +57,20 @@ pub fn start_over() {
 fn begin() {
   @current = Run(@harvest.level())
   @lens = Camera.whole_drum(@current.level.wall)
+  set_off()
+}
+
+// Goes on from that tick of the replay that's showing.
+pub fn play_from(tick: Int) {
+  if @screen != :replay or not @current.can_go_on_from(tick) { return }
+  @current = @current.until(tick)
+
+  // She may be in the middle of a leap, so there's no time for the camera to glide in.
+  @lens = Camera.behind(@current.now().bee.place.vector())
+  set_off()
+}
+
+fn set_off() {
   @spare = 0.0
   sound.chirp()
   show(:playing)

@@ -109,26 +109,41 @@ pub fn hop(still_ticks: Int) -> Run {
   played
 }
 
-// Plays Hop N in a game of Clover that has just begun, as far as its replay. A frame is six ticks,
-// and a press that's less than that before a landing makes her jump as soon as she's down.
-pub fn play_hop(tab: BrowserTab, still_ticks: Int) {
-  wait(100ms * (still_ticks / 6))
-  if still_ticks % 6 != 0 {
+// A frame is six ticks, so any that are left over pass on a faster screen.
+pub fn wait_ticks(tab: BrowserTab, ticks: Int) {
+  wait(100ms * (ticks / 6))
+  if ticks % 6 != 0 {
     tab.set_frame_rate(60)
-    wait(17ms * (still_ticks % 6))
+    wait(17ms * (ticks % 6))
     tab.set_frame_rate(10)
   }
+}
 
-  played = hop(still_ticks)
-  for tick in still_ticks..played.ticks() by 6 {
-    if played.controls[tick..min(tick + 6, played.ticks())].any(it => it.jumps) {
-      tab.press("space")
-    }
-
-    wait(100ms)
+// Makes a run's jumps between two ticks, over which she jumps whenever she can. A press that's less
+// than a frame before a landing makes her jump as soon as she's down.
+pub fn jump_along(tab: BrowserTab, played: Run, from: Int, to: Int) {
+  for tick in from..to by 6 {
+    next = min(tick + 6, to)
+    if played.controls[tick..next].any(it => it.jumps) { tab.press("space") }
+    wait_ticks(tab, if next == played.ticks() { 6 } else { next - tick })
   }
+}
 
+// Makes the rest of a win's jumps, and waits for its replay.
+pub fn finish(tab: BrowserTab, won: Run, from: Int) {
+  jump_along(tab, won, from, won.ticks())
   wait(1800ms)
+}
+
+// Plays Hop N in a game of Clover that has just begun, as far as its replay.
+pub fn play_hop(tab: BrowserTab, still_ticks: Int) {
+  wait_ticks(tab, still_ticks)
+  finish(tab, hop(still_ticks), still_ticks)
+}
+
+pub fn play_from(tab: BrowserTab, tick: Int) {
+  tab.type("Moment", "{tick}")
+  tab.click("Play from here")
 }
 
 // Stores a run as the browser would have kept it.

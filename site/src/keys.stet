@@ -1,10 +1,11 @@
 // The keyboard. The bee's keys go by their position, so that W, A and D suit any layout.
 import widgets/shortcuts { Command }
 import ./game
+import ./replay
 import ./rules/pad { Button }
 import ./sound
 
-type Shortcut = pause | replay | carry_on | start_over | mute
+type Shortcut = pause | replay | carry_on | play_from_here | start_over | mute
 
 var listener = shortcuts.Listener()
 
@@ -38,6 +39,7 @@ fn run_shortcut(event: KeyEvent) {
     :pause => game.pause()
     :replay => game.show(:replay)
     :carry_on => game.show(:playing)
+    :play_from_here => game.play_from(replay.shown_tick)
     :start_over => game.start_over()
     :mute => sound.toggle()
   }
@@ -58,6 +60,10 @@ fn commands_now() -> List<Command<Shortcut>> {
   } else if game.screen == :replay and not game.current.is_over() {
     commands.push(Command { id: :carry_on, label: "Carry on", keys: "v" })
     commands.push(Command { id: :carry_on, label: "Carry on", keys: "escape" })
+  }
+
+  if game.screen == :replay {
+    commands.push(Command { id: :play_from_here, label: "Play from here", keys: "p" })
   }
 
   commands

@@ -2,6 +2,7 @@
 import browser
 import icons { Icon }
 import ./frames { each_frame }
+import ./game
 import ./paint/picture
 import ./paint/trails { leap_color }
 import ./rules/flight { tick_seconds }
@@ -21,12 +22,16 @@ table Speed | label: Str | factor: F64 {
   fast      | "3×"       | 3.0
 }
 
+// The tick of the replay that's on the screen, for the keyboard, which is heard outside this view.
+pub var shown_tick = 0
+
 pub view Replay(recording: Run, rival: Rival?, harvest: Harvest) {
   live spans = leaps.leaps(recording)
   live end = F64(recording.ticks())
   var time = F64(max((leaps.leaps(recording).first()?.from else 0) - lead_in, 0))
   var is_playing = true
   var speed = Speed.normal
+  live tick = @time.floor().to_int_clamped()
   live current = leaps.latest(@spans, @time)
   live previous = (@current else 0) - 1
   live next = (@current else -1) + 1
@@ -40,6 +45,12 @@ pub view Replay(recording: Run, rival: Rival?, harvest: Harvest) {
     })
   }
 
+  task tell_the_keyboard {
+    restart on @tick
+
+    @shown_tick = @tick
+  }
+
   fn toggle() {
     if @time == @end { @time = 0.0 }
     @is_playing = not @is_playing
@@ -50,8 +61,8 @@ pub view Replay(recording: Run, rival: Rival?, harvest: Harvest) {
     @is_playing = true
   }
 
-  fn seek(tick: Int) {
-    @time = F64(tick)
+  fn seek(to: Int) {
+    @time = F64(to)
     @is_playing = false
   }
 
@@ -104,18 +115,26 @@ pub view Replay(recording: Run, rival: Rival?, harvest: Harvest) {
         aria-label="Moment"
         min="0"
         max={recording.ticks()}
-        value={@time.floor().to_int_clamped()}
+        value={@tick}
         on.input={seek(value)}
       />
     </div>
-    <span id="moment">
-      "{readings.clock(@time.floor().to_int_clamped())} / {readings.clock(recording.ticks())}"
-    </span>
+    <span id="moment">"{readings.clock(@tick)} / {readings.clock(recording.ticks())}"</span>
     <div class="segmented" role="group" aria-label="Speed">
       for choice in Speed.all {
         <button aria-pressed={@speed == choice} on.click={@speed = choice}>{choice.label}</button>
       }
     </div>
+    <button
+      id="play-from-here"
+      data-tip="Take over at this moment"
+      data-tip-keys="P"
+      aria-keyshortcuts="P"
+      aria-disabled={not recording.can_go_on_from(@tick)}
+      on.click={game.play_from(@tick)}
+    >
+      "Play from here"
+    </button>
   </div>
 }
 
