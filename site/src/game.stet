@@ -4,6 +4,7 @@ import ./honors
 import ./kept
 import ./paint/camera { Camera }
 import ./rivals
+import ./rules/examples { example }
 import ./rules/flight { tick_seconds }
 import ./rules/harvests { Harvest }
 import ./rules/link
@@ -23,6 +24,9 @@ pub type Screen = menu | bad_link | playing | paused | replay | example | best(R
 pub var screen = Screen.menu
 pub var harvest = Harvest.clover
 pub var current = Run(Harvest.clover.level())
+
+// Whether the start of that run was played by the example or a friend. Then it isn't hers to save.
+pub var is_practice = false
 
 // It's settled as a race begins, so a win that's kept doesn't become its own rival.
 pub var rival: Rival? = none
@@ -56,14 +60,38 @@ pub fn start_over() {
 
 fn begin() {
   @current = Run(@harvest.level())
+  @is_practice = false
   @lens = Camera.whole_drum(@current.level.wall)
   set_off()
 }
 
 // Goes on from that tick of the replay that's showing.
 pub fn play_from(tick: Int) {
-  if @screen != :replay or not @current.can_go_on_from(tick) { return }
-  @current = @current.until(tick)
+  match @screen {
+    :replay => go_back(tick)
+    :example => take_over(Rival { whose: :example, run: example(@harvest) }, tick)
+    :best(won) => take_over(Rival { whose: :best, run: won }, tick)
+    :friend(won) => take_over(Rival { whose: :friend, run: won }, tick)
+    :menu | :bad_link | :playing | :paused => return
+  }
+}
+
+fn go_back(tick: Int) {
+  if not @current.can_go_on_from(tick) { return }
+  go_on(@current.until(tick), @is_practice)
+}
+
+fn take_over(watched: Rival, tick: Int) {
+  if not watched.run.can_go_on_from(tick) { return }
+  @rival = watched
+  go_on(watched.run.until(tick), watched.whose != :best)
+}
+
+fn go_on(so_far: Run, is_borrowed: Bool) {
+  @current = so_far
+
+  // At tick 0, nobody has played any of it yet.
+  @is_practice = is_borrowed and so_far.ticks() > 0
 
   // She may be in the middle of a leap, so there's no time for the camera to glide in.
   @lens = Camera.behind(@current.now().bee.place.vector())
@@ -124,7 +152,7 @@ pub fn play_for(seconds: F64) {
     controls = @buttons.take_controls(@current.level, @current.now())
     @current.advance(controls)
     sound.play_latest(@current)
-    if score_of(@current) is some(score) {
+    if not @is_practice and score_of(@current) is some(score) {
       honors.record(@harvest, score)
       kept.keep_if_quickest(@harvest, @current)
     }

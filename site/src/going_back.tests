@@ -1,16 +1,13 @@
 // Playing on from a moment in the replay of her own game.
-import test_tabs { BrowserTab, css, wait }
+import test_tabs { css, wait }
 import ./helpers {
   copy_address, finish, has_kept, hop, jump_along, link_to, open_game, open_menu, play_from,
-  play_hop, text_of, wait_ticks,
+  play_hop, text_of, ticks_recorded, wait_ticks,
 }
 import ./rules/bee { Controls }
 import ./rules/run { Run }
 
 with test_tabs
-
-// The replay's last tick is the game's.
-fn ticks_recorded(tab: BrowserTab) -> Text? { tab.attribute("Moment", "max") }
 
 test "a win after going back is saved, kept and shared as if it had been played straight through" {
   set_time_limit(3m)

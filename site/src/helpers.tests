@@ -146,6 +146,9 @@ pub fn play_from(tab: BrowserTab, tick: Int) {
   tab.click("Play from here")
 }
 
+// The last tick of the replay that's showing.
+pub fn ticks_recorded(tab: BrowserTab) -> Text? { tab.attribute("Moment", "max") }
+
 // Stores a run as the browser would have kept it.
 pub fn keep(tab: BrowserTab, harvest: Harvest, played: Run) {
   tab.store(:local, "run/{harvest.name}", tape.write(played.controls))

@@ -62,7 +62,7 @@ fn commands_now() -> List<Command<Shortcut>> {
     commands.push(Command { id: :carry_on, label: "Carry on", keys: "escape" })
   }
 
-  if game.screen == :replay {
+  if game.screen is :replay | :example | :best(_) | :friend(_) {
     commands.push(Command { id: :play_from_here, label: "Play from here", keys: "p" })
   }
 

@@ -32,7 +32,8 @@ p {
   font-size: 0.9rem;
 }
 
-#verdict {
+#verdict,
+#practice {
   color: var(--ghost);
 }
 

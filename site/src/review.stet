@@ -80,6 +80,9 @@ view Sheet(title: Str, recording: Run, rival: Rival? = none, children: view()) {
             if game.screen == :replay { <Standing score={score}/> }
             if game.screen is :best(_) | :friend(_) { <Earned score={score}/> }
           }
+          if game.screen == :replay and game.is_practice {
+            <span id="practice">"Practice: it began as another bee's run, so it isn't saved."</span>
+          }
         </p>
       </hgroup>
       <div class="row">
@@ -95,11 +98,11 @@ view Standing(score: Score) {
   if game.rival is some(rival) and rival.verdict(game.current) is some(verdict) {
     <strong id="verdict">{verdict}</strong>
   }
-  <Honors score={score}/>
+  if not game.is_practice { <Honors score={score}/> }
   if honors.best_in(game.harvest) is some(best) {
     <span class="best">"Your best is {readings.clock(best.ticks)}"</span>
   }
-  if kept.has_failed {
+  if kept.has_failed and not game.is_practice {
     <span role="alert">"This browser wouldn't keep this run."</span>
   }
 }
