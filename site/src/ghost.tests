@@ -1,6 +1,9 @@
 // Finds the ghost by comparing a race's pictures with those of the same run against nobody.
 import test_tabs { BrowserTab, css, wait }
-import ./helpers { hop, open_menu, play_hop, rgb_at, seconds_played, text_of }
+import ./helpers {
+  finish, hop, jump_along, open_menu, play_from, play_hop, rgb_at, seconds_played, text_of,
+  wait_ticks,
+}
 import ./rules/examples { example }
 import ./rules/frame { Frame }
 import ./rules/plane { Vector }
@@ -131,4 +134,44 @@ test "the game and its map have the ghost at her tick, even after a pause or a r
   raced = colors_in_game(tab)
   expect is_veiled(raced[0], alone[0]) and is_veiled(raced[1], alone[1])
   expect raced[2..] == [(0xff, 0xe6, 0xf7), (0xff, 0x8a, 0xd8)]
+}
+
+// The map's color where the example is at that tick. The map turns so that she's at the bottom.
+fn map_at_example(tab: BrowserTab, tick: Int, hers: Frame) -> Color {
+  at = seen(example(:clover).frames[tick], :drum)
+  color_on(tab, ".map", at.turned(-hers.bee.place.angle))
+}
+
+// There are no combs this near the wall.
+fn bare_map(tab: BrowserTab) -> Color { color_on(tab, ".map", Vector { y: -810.0 }) }
+
+test "a ghost that has gone comes back with her, and the race goes on" {
+  set_time_limit(5m)
+  tab = race("The example")
+  jump_along(tab, hop(0), 0, 510)
+  tab.press("v")
+  tab.resize(800, 800)
+  play_from(tab, 300)
+
+  // The picture is a tick behind the run.
+  wait_ticks(tab, 1)
+  expect is_veiled(map_at_example(tab, 300, hop(0).frames[300]), bare_map(tab))
+  tab.resize(400, 400)
+  finish(tab, hop(0), 301)
+  expect text_of(tab, "#verdict") == "0.30 s behind the example"
+}
+
+test "when she takes over from the example, its ghost goes on without her" {
+  set_time_limit(3m)
+  tab = open_menu()
+  tab.click("Nobody")
+  tab.click("Watch a bee do it")
+  tab.resize(800, 800)
+  play_from(tab, 300)
+
+  // The ghost jumps at tick 326, and by 341 its dot is clear of hers.
+  wait(700ms)
+  landed = example(:clover).frames[307]
+  expect map_at_example(tab, 307, landed) == (255, 210, 60)
+  expect is_veiled(map_at_example(tab, 341, landed), bare_map(tab))
 }

@@ -2,8 +2,9 @@
 import test_tabs { css, wait }
 import ./helpers {
   copy_address, finish, has_kept, hop, jump_along, link_to, open_game, open_menu, play_from,
-  play_hop, text_of, ticks_recorded, wait_ticks,
+  play_hop, rgb_at, text_of, ticks_recorded, wait_ticks,
 }
+import ./paint/camera { Camera }
 import ./rules/bee { Controls }
 import ./rules/run { Run }
 
@@ -151,4 +152,30 @@ test "P does nothing in the game, in a pause or on the first screen" {
     expect tab.screen() == before
     tab.click(next)
   }
+}
+
+// The camera is on her from the first picture, at a unit to a pixel. A fast screen paints that one
+// before the next tick.
+test "a grain that she gives back is drawn again, until she takes it again" {
+  set_time_limit(3m)
+  played = hop(0)
+  camera = Camera.behind(played.frames[181].bee.place.vector())
+  grain = played.level.pollen[played.frames[182].pollen[0]].vector()
+  pixel = (grain - camera.middle()).turned(-camera.down)
+
+  tab = open_game()
+  jump_along(tab, played, 0, 192)
+  tab.press("v")
+  play_from(tab, 182)
+  expect text_of(tab, "#pollen") == "1 of 3"
+  tab.press("v")
+  tab.resize(800, 800)
+  tab.set_frame_rate(144)
+  wait(100ms)
+  play_from(tab, 181)
+  wait(14ms)
+  expect text_of(tab, "#pollen") == "0 of 3"
+  expect rgb_at(tab, ".stage", 400.0 + pixel.x, 400.0 + pixel.y) == (0xff, 0xe6, 0xf7)
+  wait(14ms)
+  expect text_of(tab, "#pollen") == "1 of 3"
 }
