@@ -94,3 +94,9 @@ dialog.by-hand {
 .toasts {
   --toasts-inset: auto 1rem 5rem auto;
 }
+
+@media (orientation: portrait) and (width < 760px) {
+  .toasts {
+    --toasts-inset: auto 1rem 10.5rem auto;
+  }
+}

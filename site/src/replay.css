@@ -53,8 +53,9 @@ strong {
   gap: 4px;
 }
 
+/* The controls wrap before the slider gets too short to choose a moment with. */
 .timeline {
-  flex: 1;
+  flex: 1 1 10rem;
 }
 
 .timeline input {
@@ -108,6 +109,14 @@ strong {
   #moment {
     font-size: 0.8rem;
   }
+
+  .transport {
+    column-gap: 0.5rem;
+  }
+
+  #play-from-here {
+    padding-inline: 0.5rem;
+  }
 }
 
 @media (height < 480px) {
@@ -124,7 +133,7 @@ strong {
 
 @media (orientation: portrait) and (width < 760px) {
   .views {
-    --tallest: max(50dvh - 8.5rem, 12rem);
+    --tallest: max(50dvh - 10.1rem, 12rem);
     grid-template-columns: 100%;
   }
 
@@ -135,5 +144,11 @@ strong {
   .timeline,
   #moment {
     order: -1;
+  }
+
+  #play-from-here,
+  .segmented,
+  .segmented button {
+    flex-grow: 1;
   }
 }

@@ -120,11 +120,6 @@ pub view Replay(recording: Run, rival: Rival?, harvest: Harvest) {
       />
     </div>
     <span id="moment">"{readings.clock(@tick)} / {readings.clock(recording.ticks())}"</span>
-    <div class="segmented" role="group" aria-label="Speed">
-      for choice in Speed.all {
-        <button aria-pressed={@speed == choice} on.click={@speed = choice}>{choice.label}</button>
-      }
-    </div>
     <button
       id="play-from-here"
       data-tip="Take over at this moment"
@@ -135,6 +130,11 @@ pub view Replay(recording: Run, rival: Rival?, harvest: Harvest) {
     >
       "Play from here"
     </button>
+    <div class="segmented" role="group" aria-label="Speed">
+      for choice in Speed.all {
+        <button aria-pressed={@speed == choice} on.click={@speed = choice}>{choice.label}</button>
+      }
+    </div>
   </div>
 }
 

@@ -90,3 +90,23 @@ test "on the narrowest phone, a finger can watch, share and race, and what matte
   play_hop(tab, 54)
   expect_in_sight(tab, "h1, #verdict, header button")
 }
+
+test "on a small phone, a finger can choose a moment, play from it and jump" {
+  set_time_limit(3m)
+  (width, height) = each((320, 568), (568, 320), (740, 360))
+  tab = open_phone(width: width, height: height)
+  tab.tap("Watch a bee do it")
+  tab.type("Moment", "310")
+  expect tab.bounding_box("Moment").width >= 160.0 and not tab.overflows_horizontally(css("html"))
+  boxes = tab.bounding_boxes(css(".transport > *"))
+  for i, box in boxes { expect boxes[..i].all(other => not other.overlaps(box)) }
+
+  tab.tap("Play from here")
+  expect text_of(tab, "#time, .jump") == "0:05.1|Jump" and tab.bounding_box(css(".stage")).y == 0.0
+  tab.finger_down(css(".jump"), 40.0, 40.0)
+  wait(100ms)
+  tab.finger_up()
+  expect text_of(tab, ".jump") == "Flutter"
+  tab.tap("Replay")
+  expect tab.count(css(".marks span")) == 5 and not tab.overflows_horizontally(css("html"))
+}
