@@ -18,6 +18,11 @@ claim never uses honors.record except [game.play_for]
 claim never uses kept.keep_if_quickest except [game.play_for]
 claim never uses Storage.set except [honors.record, kept.keep_if_quickest, sound.toggle]
 
+// Nor can practice, which began as the example's run or a friend's.
+claim before game.save_win(_) { not game.is_practice }
+claim never uses honors.record except [game.save_win]
+claim never uses kept.keep_if_quickest except [game.save_win]
+
 view Page() {
   <main class="dark" on.keydown={keys.key_down(event)} on.keyup={keys.key_up(event)}>
     match game.screen {

@@ -12,7 +12,7 @@ import ./rules/pad { Button, Pad }
 import ./rules/race { Rival }
 import ./rules/run { Run }
 import ./rules/scene { Scene }
-import ./rules/scores { score_of }
+import ./rules/scores { Score, score_of }
 import ./sound
 
 // The game stays on the screen for this many ticks after it's over, and then the replay begins.
@@ -152,12 +152,14 @@ pub fn play_for(seconds: F64) {
     controls = @buttons.take_controls(@current.level, @current.now())
     @current.advance(controls)
     sound.play_latest(@current)
-    if not @is_practice and score_of(@current) is some(score) {
-      honors.record(@harvest, score)
-      kept.keep_if_quickest(@harvest, @current)
-    }
+    if not @is_practice and score_of(@current) is some(score) { save_win(score) }
   }
 
   @lens = @lens.following(Scene { run: @current, time: @time }.bee(:drum), seconds)
   if @spare > curtain_ticks { show(:replay) }
+}
+
+pub fn save_win(score: Score) {
+  honors.record(@harvest, score)
+  kept.keep_if_quickest(@harvest, @current)
 }
