@@ -189,4 +189,14 @@ test "after five minutes the beekeeper stops, and nothing is earned" {
   expect text_of(tab, "#moment").ends_with("/ 5:00.0")
   expect text_of(tab, "header button") == "All drums|Start over"
   expect tab.stored(:local, "scores") is none
+
+  // She can go back into it, but not on from its end.
+  tab.type("Moment", "18000")
+  tab.press("p")
+  expect tab.is_disabled("Play from here")
+  tab.type("Moment", "17999")
+  tab.press("p")
+  expect text_of(tab, "#time") == "4:59.9"
+  wait(200ms)
+  expect text_of(tab, "#time, .curtain strong") == "5:00.0|The crank stops."
 }
