@@ -1,5 +1,5 @@
 // What the page tests share.
-import test_tabs { BrowserTab, css, open_tab, wait }
+import test_tabs { BrowserTab, css, open_blank_tab, open_tab, wait }
 import ./rules/bee { Controls, Heading }
 import ./rules/harvests { Harvest }
 import ./rules/level { Level }
@@ -20,6 +20,15 @@ pub fn open_menu() -> BrowserTab {
 pub fn open_game() -> BrowserTab {
   tab = open_menu()
   tab.click("Play Clover")
+  tab
+}
+
+pub fn open_phone(width: Int = 360, height: Int = 640) -> BrowserTab {
+  tab = open_blank_tab()
+  tab.add_touch_screen()
+  tab.resize(width, height)
+  tab.set_frame_rate(10)
+  tab.visit("/")
   tab
 }
 

@@ -1,16 +1,7 @@
-import test_tabs { BrowserTab, css, open_blank_tab, wait }
-import ./helpers { hop, keep, link_to, play_hop, text_of }
+import test_tabs { BrowserTab, css, wait }
+import ./helpers { hop, keep, link_to, open_phone, play_hop, text_of }
 
 with test_tabs
-
-fn open_phone(width: Int = 360, height: Int = 640) -> BrowserTab {
-  tab = open_blank_tab()
-  tab.add_touch_screen()
-  tab.resize(width, height)
-  tab.set_frame_rate(10)
-  tab.visit("/")
-  tab
-}
 
 test "a thumb runs her, can slide to the other side, and stops her when it's lifted or canceled" {
   set_time_limit(3m)
