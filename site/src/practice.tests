@@ -1,9 +1,11 @@
 // The words that tell her, as she plays, that a run won't be saved.
+import random
 import test_tabs { BrowserTab, css, wait }
 import ./helpers {
-  has_kept, hop, jump_along, link_to, open_menu, open_phone, play_from, play_hop, text_of,
-  ticks_recorded, wait_ticks,
+  has_kept, hop, jump_along, keep, link_to, open_game, open_menu, open_phone, play_from, play_hop,
+  text_of, ticks_recorded, wait_ticks,
 }
+import ./rules/race { Whose }
 
 with test_tabs
 
@@ -89,5 +91,63 @@ test "the words are wholly in sight and overlap nothing, in the game, the pause 
   for size in sizes {
     tab.resize(size.0, size.1)
     expect_clear(tab, ".play > .practice", others, size)
+  }
+}
+
+// Each of these leads from the game back into the game.
+type Step = take_over | go_back | carry_on | start_over | play | race_friend
+
+fn watch(tab: BrowserTab, whose: Whose) {
+  tab.press("v")
+  tab.click("All drums")
+  match whose {
+    :best => tab.click("Watch your best")
+    :example => tab.click("Watch a bee do it")
+    :friend => tab.visit(link_to(:clover, hop(0)))
+  }
+}
+
+// It's one long walk, since a new tab for each of many short ones takes minutes.
+test "however she came to it, a run is called practice just if another bee played some of it" {
+  set_time_limit(5m)
+  tab = open_game()
+  keep(tab, :clover, hop(60))
+  var dice = random.new(1), borrowed_ticks = 0
+  for _ in 0..100 {
+    // Half of the steps take a run over, so that the others often come during a practice.
+    step = if dice.below(2) == 0 { Step.take_over } else { Step.all[dice.below(Step.all.size)] }
+    (whose, tick) = (Whose.all[dice.below(Whose.all.size)], dice.below(3))
+    match step {
+      :take_over => {
+        watch(tab, whose)
+        play_from(tab, tick)
+        borrowed_ticks = if whose == :best { 0 } else { tick }
+      }
+      :go_back => {
+        wait(100ms)
+        tab.press("v")
+        play_from(tab, tick)
+        borrowed_ticks = min(borrowed_ticks, tick)
+      }
+      :carry_on => {
+        tab.press("v")
+        tab.click("Carry on")
+      }
+      :start_over => tab.press("r")
+      :play => {
+        watch(tab, :example)
+        tab.click("Try it yourself")
+      }
+      :race_friend => {
+        watch(tab, :friend)
+        tab.click("Race this run")
+      }
+    }
+
+    if step is :start_over | :play | :race_friend { borrowed_ticks = 0 }
+    expect if borrowed_ticks > 0 { game_says_so(tab) } else { nothing_says_so(tab) }
+    tab.press("escape")
+    expect if borrowed_ticks > 0 { pause_says_so(tab) } else { nothing_says_so(tab) }
+    tab.press("escape")
   }
 }
