@@ -31,7 +31,8 @@ strong {
   color: var(--pollen);
 }
 
-.racing {
+.racing,
+.practice {
   position: absolute;
   top: 76px;
   left: 12px;
@@ -43,6 +44,12 @@ strong {
 
 .racing strong {
   font-size: inherit;
+}
+
+/* A practice run always has a rival, so this goes below her. */
+.practice {
+  margin-top: 2.1rem;
+  color: var(--honey);
 }
 
 .spin {
@@ -90,8 +97,20 @@ strong {
     translate: none;
   }
 
-  .racing {
+  .racing,
+  .practice {
     top: 140px;
+  }
+}
+
+/* A small phone on its side has no room below the gauges, but has some beside them. */
+@media (440px <= width < 760px) and (height < 480px) {
+  .practice {
+    top: 12px;
+    left: calc(12px + 13.6rem);
+    max-width: calc(100% - 30px - 19.6rem);
+    margin-top: 0;
+    padding-inline: 0.6rem;
   }
 }
 

@@ -4,6 +4,8 @@ import ./game
 import ./rules/level { pollen_count }
 import ./rules/readings
 
+pub const practice_words = "Practice: this run isn't saved."
+
 pub view Gauges() {
   live now = game.current.now()
 
@@ -22,6 +24,10 @@ pub view Racing() {
       "Racing {rival.whose.phrase} " <strong>{readings.clock(rival.run.ticks())}</strong>
     </p>
   }
+}
+
+pub view Practice() {
+  if game.is_practice { <p class="practice panel">{practice_words}</p> }
 }
 
 // The arrow points the way that the floor is carrying her.

@@ -44,6 +44,24 @@
   font: italic 700 clamp(2rem, 8vmin, 4rem) / 1.1 var(--font-heading);
 }
 
+/* They share a line where they fit, so that the pause is no taller on a phone that's on its side. */
+hgroup {
+  display: flex;
+  flex-wrap: wrap;
+  align-items: baseline;
+  justify-content: space-between;
+  gap: 0 1rem;
+  margin-bottom: 0.5rem;
+}
+
+hgroup > * {
+  margin: 0;
+}
+
+.practice {
+  color: var(--honey);
+}
+
 label {
   margin-top: 1rem;
 }

@@ -4,7 +4,7 @@ import icons { Icon }
 import widgets/dialog
 import ./frames { each_frame }
 import ./game
-import ./gauges { Gauges, Racing, Spin }
+import ./gauges { Gauges, Practice, Racing, Spin, practice_words }
 import ./keys { KeyList }
 import ./paint/bee { paint_bee }
 import ./paint/camera { Camera }
@@ -60,6 +60,7 @@ pub view Play() {
     <Gauges/>
     <Spin/>
     <Racing/>
+    <Practice/>
     <nav class="tools" aria-label="Game">
       <button
         class="icon"
@@ -105,8 +106,13 @@ view Paused() {
     aria-label="Paused"
     on.close={game.show(:playing)}
   >
-    <h2>"Paused"</h2>
-    <p>"Get her to the glowing axle. For honors, gather all the pollen, or never flutter."</p>
+    <hgroup>
+      <h2>"Paused"</h2>
+      if game.is_practice { <p class="practice">{practice_words}</p> }
+    </hgroup>
+    <p class="muted">
+      "Get her to the glowing axle. For honors, gather all the pollen, or never flutter."
+    </p>
     <KeyList/>
     <label>
       <input type="checkbox" role="switch" checked={sound.is_on} on.change={sound.toggle()}/>"Sound"
