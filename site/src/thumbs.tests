@@ -37,6 +37,32 @@ test "the other thumb jumps and flutters while the first goes on running" {
   expect text_of(tab, ".from-room p") == "Leap 1 bends by 0°, apart from fluttering"
 }
 
+test "a second finger pauses, or opens the replay, while a thumb holds an arrow or Jump" {
+  set_time_limit(3m)
+  tab = open_phone(width: 390, height: 844)
+  tab.tap("Play Clover")
+  wait(2s)
+  tab.finger_down(css(".rocker"), 40.0, 40.0)
+  wait(1s)
+  expect text_of(tab, "#weight") == "53%"
+  tab.finger_down("Pause", 22.0, 22.0, finger: 2)
+  tab.finger_up(finger: 2)
+  wait(1s)
+  expect text_of(tab, "#time, dialog h2") == "0:03.0|Paused"
+  tab.finger_up()
+  tab.tap("Carry on")
+  wait(500ms)
+  expect text_of(tab, "#time, #weight") == "0:03.5|102%"
+
+  tab.finger_down(css(".jump"), 40.0, 40.0)
+  tab.finger_down("Replay", 22.0, 22.0, finger: 2)
+  tab.finger_up(finger: 2)
+  expect text_of(tab, "h1") == "Her run so far"
+  tab.finger_up()
+  wait(1s)
+  expect text_of(tab, "h1") == "Her run so far"
+}
+
 test "every screen fits a phone, upright or on its side" {
   set_time_limit(3m)
   (width, height) = each((320, 568), (360, 640), (740, 360))
