@@ -63,6 +63,67 @@ test "a second finger pauses, or opens the replay, while a thumb holds an arrow 
   expect text_of(tab, "h1") == "Her run so far"
 }
 
+// Where other fingers may be. They wander a little, as real ones do.
+const resting_places: List<List<Text>> = [
+  [],
+  [".rocker"],
+  [".jump"],
+  [".rocker", ".jump"],
+  [".stage"],
+  [".spin"],
+  [".map", ".rocker"],
+]
+
+// The others come down before the tap begins and stay until it's over, or else come and go during
+// it.
+fn tap_among(tab: BrowserTab, button: Str, others: [Text], is_first: Bool) {
+  if is_first { tab.finger_down(button, 22.0, 22.0, finger: 10) }
+  for i, place in others {
+    tab.finger_down(css(place), 30.0, 30.0, finger: i + 1)
+    tab.finger_move(css(place), 50.0, 45.0, finger: i + 1)
+  }
+
+  if not is_first {
+    tab.finger_down(button, 22.0, 22.0, finger: 10)
+    tab.finger_up(finger: 10)
+  }
+
+  for i in 0..others.size { tab.finger_up(finger: i + 1) }
+  if is_first { tab.finger_up(finger: 10) }
+}
+
+// On a phone that's on its side, the replay has buttons of its own where the game's were.
+test "a tap on any button in the game does just what a click does, whatever other fingers are down" {
+  set_time_limit(5m)
+  (width, height) = each((390, 844), (844, 390))
+  tab = open_phone(width: width, height: height)
+  tab.tap("Play Clover")
+  for number in 1..=tab.count(css(".play button")) {
+    button = css(".tools button:nth-child({number})")
+    tab.click(button)
+    wait(500ms)
+    clicked = tab.screen()
+    tab.press("r")
+    for others in resting_places {
+      for is_first in [true, false] {
+        tap_among(tab, button, others, is_first)
+        wait(500ms)
+        expect tab.screen() == clicked
+        tab.press("r")
+      }
+    }
+
+    // A finger that slides off has changed its mind.
+    playing = tab.screen()
+    for (x, y) in [(-60.0, 22.0), (22.0, 90.0), (50.0, 22.0), (22.0, -6.0)] {
+      tab.finger_down(button, 22.0, 22.0)
+      tab.finger_move(button, x, y)
+      tab.finger_up()
+      expect tab.screen() == playing
+    }
+  }
+}
+
 test "every screen fits a phone, upright or on its side" {
   set_time_limit(3m)
   (width, height) = each((320, 568), (360, 640), (740, 360))
