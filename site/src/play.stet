@@ -62,18 +62,15 @@ pub view Play() {
     <Racing/>
     <Practice/>
     <nav class="tools" aria-label="Game">
-      <button
-        class="icon"
+      <Tool
         aria-label="Replay"
         data-tip="Replay from above"
         data-tip-keys="V"
-        on.click={game.show(:replay)}
+        on.press={game.show(:replay)}
       >
         <Icon name={icons.eye}/>
-      </button>
-      <button class="icon" aria-label="Pause" on.click={game.pause()}>
-        <Icon name={icons.pause}/>
-      </button>
+      </Tool>
+      <Tool aria-label="Pause" on.press={game.pause()}><Icon name={icons.pause}/></Tool>
     </nav>
     <canvas
       class="map"
@@ -96,6 +93,26 @@ pub view Play() {
     }
     if game.screen == :paused { <Paused/> }
   </section>
+}
+
+// A browser makes no click of a tap while another finger is down, so this hears the finger lift.
+view Tool(on.press, children: view(), ...button) {
+  fn hear_taps(button: HTMLElement) {
+    button.on_touchend(event => {
+      if event.changed_touches.any(finger => is_on(button, finger)) {
+        // A lone finger's click would come next, and land on whatever had appeared under it.
+        event.prevent_default()
+        on.press()
+      }
+    })
+  }
+
+  <button class="icon" on.click={on.press()} on.mount={hear_taps(element)} ...>children()</button>
+}
+
+fn is_on(button: HTMLElement, finger: Touch) -> Bool {
+  box = button.get_bounding_client_rect()
+  box.left <= finger.client_x <= box.right and box.top <= finger.client_y <= box.bottom
 }
 
 // A key press never leaves a dialog, so this one has to listen for the shortcuts that it lists.

@@ -79,8 +79,10 @@ const resting_places: List<List<Text>> = [
 fn tap_among(tab: BrowserTab, button: Str, others: [Text], is_first: Bool) {
   if is_first { tab.finger_down(button, 22.0, 22.0, finger: 10) }
   for i, place in others {
-    tab.finger_down(css(place), 30.0, 30.0, finger: i + 1)
-    tab.finger_move(css(place), 50.0, 45.0, finger: i + 1)
+    box = tab.bounding_box(css(place))
+    (x, y) = (box.width / 2.0, box.height / 2.0)
+    tab.finger_down(css(place), x, y, finger: i + 1)
+    tab.finger_move(css(place), x - 20.0, y + 15.0, finger: i + 1)
   }
 
   if not is_first {
