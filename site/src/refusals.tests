@@ -1,6 +1,7 @@
 // What the page says and does when the browser won't store something.
 import test_tabs { BrowserTab, css, wait }
-import ./helpers { has_kept, hop, keep, open_game, open_phone, play_hop, text_of }
+import ./helpers { has_kept, hop, keep, open_game, open_phone, play_from, play_hop, text_of }
+import ./rules/tape
 import ./speaker { Speaker, Tone }
 
 type Ear {}
@@ -68,4 +69,81 @@ test "a win that's too slow to keep says that it wasn't saved just if its honor 
   expect warning(tab) == if had_honor { "" } else { unsaved("score") }
   expect tab.stored(:local, "scores") == saved_clover(387, had_honor)
   expect has_kept(tab, :clover, hop(54))
+}
+
+// Wins with Hop 54 once more, from a replay of it.
+fn win_again(tab: BrowserTab) {
+  play_from(tab, 386)
+  wait(2s)
+}
+
+// The wins come one after another, so a warning that's left over from an earlier one would show.
+test "whatever was stored, a replay warns of just what was new in its win and was refused" {
+  set_time_limit(5m)
+  tab = open_game()
+  play_hop(tab, 54)
+  times: List<(Text?, Bool)> = [
+    (none, true),
+    (saved_clover(387, true), false),
+    (saved_clover(388, true), true),
+    (saved_clover(300, true), false),
+    (saved_clover(300, false), true),
+  ]
+
+  runs: List<(Int?, Bool)> = [(none, true), (54, false), (60, true)]
+  for is_full in [false, true] {
+    for (scores, is_new_score) in times {
+      for (still_ticks, is_new_run) in runs {
+        run = still_ticks.map(ticks => tape.write(hop(ticks).controls))
+        tab.set_storage_full(false)
+        tab.store(:local, "scores", scores)
+        tab.store(:local, "run/clover", run)
+        tab.set_storage_full(is_full)
+        win_again(tab)
+
+        is_score_stored = tab.stored(:local, "scores") != scores
+        is_run_stored = tab.stored(:local, "run/clover") != run
+        expect is_score_stored == (is_new_score and not is_full)
+        expect is_run_stored == (is_new_run and not is_full)
+        expect warning(tab) == match (is_full and is_new_score, is_full and is_new_run) {
+          (true, true) => unsaved("win")
+          (true, false) => unsaved("score")
+          (false, true) => unsaved("run")
+          (false, false) => ""
+        }
+      }
+    }
+  }
+}
+
+fn expect_clear_game(tab: BrowserTab) {
+  expect warning(tab) == ""
+  for control in [".rocker span:first-child", ".rocker span:last-child", ".jump"] {
+    for (x, y) in [(12.0, 12.0), (68.0, 12.0), (40.0, 40.0), (12.0, 68.0), (68.0, 68.0)] {
+      tab.point_at(css(control), x, y)
+    }
+  }
+}
+
+test "after anything that stores or shows a notice, nothing covers the arrows or Jump" {
+  set_time_limit(5m)
+  (width, height) = each((320, 568), (390, 844), (568, 320))
+  tab = open_phone(width: width, height: height)
+  keep(tab, :clover, hop(54))
+  tab.set_storage_full(true)
+  for way_back in ["Start over", "Play from here", "Next: Orange blossom"] {
+    tab.visit("/")
+    tab.press("m")
+    tab.tap("Watch your best")
+    win_again(tab)
+    tab.tap("Copy link")
+    tab.tap(way_back)
+    expect_clear_game(tab)
+    tab.press("m")
+    expect_clear_game(tab)
+    tab.tap("Pause")
+    tab.tap("Sound")
+    tab.tap("Carry on")
+    expect_clear_game(tab)
+  }
 }
