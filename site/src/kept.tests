@@ -78,7 +78,8 @@ test "if the browser won't keep a run, the replay says so, and the old one stays
   keep(tab, :clover, hop(60))
   tab.set_storage_full(true)
   play_hop(tab, 54)
-  expect text_of(tab, "hgroup [role=alert]") == "This browser wouldn't keep this run."
+  expect text_of(tab, "hgroup [role=alert]")
+    == "This browser wouldn't keep this win, so it wasn't saved."
   expect has_kept(tab, :clover, hop(60))
 
   tab.set_storage_full(false)

@@ -102,9 +102,16 @@ view Standing(score: Score) {
   if honors.best_in(game.harvest) is some(best) {
     <span class="best">"Your best is {readings.clock(best.ticks)}"</span>
   }
-  if kept.has_failed and not game.is_practice {
-    <span role="alert">"This browser wouldn't keep this run."</span>
+  if not game.is_practice and refused(honors.has_failed, kept.has_failed) is some(what) {
+    <span role="alert">"This browser wouldn't keep this {what}, so it wasn't saved."</span>
   }
+}
+
+table refused(is_score_refused: Bool, is_run_refused: Bool) -> Str? {
+  true  | true  => "win"
+  true  | false => "score"
+  false | true  => "run"
+  false | false => none
 }
 
 // For a run whose time isn't in the title.

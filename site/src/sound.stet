@@ -5,7 +5,8 @@ import ./rules/readings
 import ./rules/run { Run }
 import ./speaker { Speaker, Tone }
 
-live setting = storage.slot("sound", true)
+// If the browser refuses it, the setting still holds until a reload.
+live setting = storage.slot("sound", true, shows_notice: false)
 pub live is_on = @setting.value
 
 pub fn toggle() {

@@ -9,6 +9,7 @@ import ./rules/examples { example }
 with test_tabs
 
 const practice = "Practice: it began as another bee's run, so it isn't saved."
+const warning = "This browser wouldn't keep this win, so it wasn't saved."
 
 fn watch_friend() -> BrowserTab { open_elsewhere(link_to(:clover, hop(54))) }
 
@@ -110,14 +111,14 @@ test "a practice leaves what's saved alone, and doesn't repeat an earlier win's 
   tab.set_storage_full(true)
   play_from(tab, 54)
   finish(tab, hop(54), 54)
-  expect tab.is_visible("This browser wouldn't keep this run.")
+  expect tab.is_visible(warning)
 
   tab.set_storage_full(false)
   scores = tab.stored(:local, "scores")
   tab.visit(link_to(:clover, hop(55)))
   play_from(tab, 387)
   wait(2s)
-  expect tab.is_visible(practice) and not tab.is_visible("This browser wouldn't keep this run.")
+  expect tab.is_visible(practice) and not tab.is_visible(warning)
   expect has_kept(tab, :clover, hop(60)) and tab.stored(:local, "scores") == scores
 }
 

@@ -61,6 +61,15 @@ pub fn Scores.record(edit self, name: Str, score: Score) {
   }
 }
 
+// Whether that score has nothing new for its drum.
+pub fn Scores.includes(self, name: Str, score: Score) -> Bool {
+  claim result == (@best.get(name) is some(kept) and is_as_good(kept, score))
+
+  var with_it = copy self
+  with_it.record(name, score)
+  with_it.best.get(name) == @best.get(name)
+}
+
 spec fn is_as_good(a: Score, b: Score) -> Bool {
   a.ticks <= b.ticks
     and (a.has_all_pollen or not b.has_all_pollen)
