@@ -1,5 +1,5 @@
-import test_tabs { wait }
-import ./helpers { open_game, open_menu, text_of, win_clover }
+import test_tabs { BrowserTab, css, wait }
+import ./helpers { open_game, open_menu, play_hop, text_of, win_clover }
 
 with test_tabs
 
@@ -48,4 +48,33 @@ test "scores that can't be read are ignored" {
   tab.store(:local, "scores", each("nonsense", saved_clover(-5)))
   tab.reload()
   expect text_of(tab, clover_row) == "Not yet escaped"
+}
+
+const orange = `"orange":{"ticks":900,"has_all_pollen":true,"has_no_flutter":true}`
+
+fn rows(tab: BrowserTab) -> List<Text> { tab.texts(css(".drum .best, .drum .honor")) }
+
+test "a damaged score counts as none, and the other drums keep theirs through a later win" {
+  set_time_limit(3m)
+  tab = open_menu()
+  tab.store(:local, "scores", `{"best":{` + orange + `,"lavender":{"ticks":-1}}}`)
+  if each(true, false) { tab.reload() }
+  expect rows(tab) == ["0:15.0", "All the pollen", "No fluttering"]
+  expect tab.count(css(".drum small", text: "Not yet escaped")) == 5
+  tab.click("Play Clover")
+  play_hop(tab, 54)
+  tab.reload()
+  expect rows(tab) == ["0:06.4", "No fluttering", "0:15.0", "All the pollen", "No fluttering"]
+  expect text_of(tab, "#score-orange .best, #score-lavender") == "0:15.0|Not yet escaped"
+}
+
+test "saved text that can't be read at all is set aside at the next win" {
+  set_time_limit(3m)
+  cut_short = `{"best":{` + orange
+  tab = open_game()
+  tab.store(:local, "scores", cut_short)
+  play_hop(tab, 54)
+  tab.reload()
+  expect rows(tab) == ["0:06.4", "No fluttering"]
+  expect tab.stored(:local, "scores.unread") == cut_short
 }
