@@ -1,6 +1,5 @@
 // The player's saved scores, and the badges that show them.
 import icons { Icon }
-import json
 import storage
 import ./rules/harvests { Harvest }
 import ./rules/scores { Score, Scores }
@@ -8,7 +7,7 @@ import ./rules/scores { Score, Scores }
 const scores_key = "scores"
 
 // The slot's own notice would cover the controls, so a win's replay tells her instead.
-live saved = storage.slot(scores_key, Scores {}, shows_notice: false)
+live saved = storage.slot(scores_key, Scores {}, from_text: Scores.from_saved, shows_notice: false)
 
 // Whether the latest win had a new time or honor, and the browser refused it.
 pub var has_failed = false
@@ -19,7 +18,7 @@ pub fn record(harvest: Harvest, score: Score) {
   @saved.change(it => it.record(harvest.name, score))
 
   // The slot also fails for an earlier win that it's still holding, so look at what's stored.
-  stored = json.try_decode<Scores>(Storage.get(:local, scores_key) else "")
+  stored = Scores.from_saved(Storage.get(:local, scores_key) else "")
   @has_failed = not (stored is some(scores) and scores.includes(harvest.name, score))
 }
 

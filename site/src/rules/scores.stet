@@ -36,6 +36,8 @@ pub fn score_of(run: Run) -> Score? {
 pub data Scores { best: Map<Text, Score> = Map() }
 pub Scores is Json
 
+pub fn Scores.from_saved(text: Str) -> Scores? { json.try_decode<Scores>(text) }
+
 pub fn Scores.record(edit self, name: Str, score: Score) {
   // Nothing that has been earned is ever lost, in this drum or in another.
   claim every other, earned in old @best {

@@ -1,6 +1,8 @@
+import json
 import ./bee { Controls }
 import ./crank { Crank }
 import ./examples { example }
+import ./harvests { Harvest }
 import ./level { Level }
 
 test "an example earns both honors" {
@@ -25,4 +27,44 @@ test "a slow run can add an honor to a quick one's time" {
   scores.record("clover", Score { ticks: 900, has_all_pollen: true, has_no_flutter: false })
   expect scores.best.get("clover")
     == Score { ticks: 400, has_all_pollen: true, has_no_flutter: true }
+}
+
+type Field = ticks | has_all_pollen | has_no_flutter
+type Damage = replaced(json.Sample) | lost(Field) | garbled(Field, json.Sample) | negative
+type Entry = good(Score) | damaged(Damage)
+
+fn damaged_text(damage: Damage) -> Text {
+  var tree = json.parse(`{"ticks":9,"has_all_pollen":true,"has_no_flutter":true}`).tree()
+  match damage {
+    :replaced(junk) => tree = junk.tree()
+    :lost(field) => _ = tree.remove(field.name)
+    :garbled(field, junk) => _ = tree.put(field.name, json.from_members([("was", junk.tree())]))
+    :negative => _ = tree.put("ticks", json.from_int(-1))
+  }
+
+  tree.json()
+}
+
+test "whatever is wrong with some drums' scores, just the others are read, and they outlast a win" (
+  entries: List<(Harvest, Entry)>,
+  winner: Harvest,
+  win: Score,
+) {
+  var saved = json.object(), good = Scores {}
+  for (drum, entry) in entries {
+    if saved.has_name(drum.name) { continue }
+    match entry {
+      :good(score) => {
+        saved = saved.put(drum.name, score)
+        good.best[drum.name] = score
+      }
+      :damaged(damage) => saved = saved.raw(drum.name, damaged_text(damage))
+    }
+  }
+
+  var opened = Scores.from_saved(json.object().object("best", saved).finish()) else Scores {}
+  expect opened == good
+  opened.record(winner.name, win)
+  good.record(winner.name, win)
+  expect Scores.from_saved(json.encode(opened)) == good
 }
