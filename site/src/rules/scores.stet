@@ -36,7 +36,21 @@ pub fn score_of(run: Run) -> Score? {
 pub data Scores { best: Map<Text, Score> = Map() }
 pub Scores is Json
 
-pub fn Scores.from_saved(text: Str) -> Scores? { json.try_decode<Scores>(text) }
+// A drum's score that can't be read counts as none, and harms no other.
+pub fn Scores.from_saved(text: Str) -> Scores? {
+  // Text with no damage opens just as it was written.
+  claim if json.try_decode<Scores>(text) is some(whole) { result == whole }
+
+  if json.try_decode<Scores>(text) is some(whole) { return whole }
+  lenient = json.Options { allow_duplicates: true, keep_deeper_raw: true }
+  saved = json.parse_with(text, lenient) catch _ { return none }
+  var scores = Scores {}
+  for drum in try saved.at("best").as_object() {
+    if json.try_decode<Score>(drum.value.json()) is some(score) { scores.record(drum.name, score) }
+  }
+
+  scores
+}
 
 pub fn Scores.record(edit self, name: Str, score: Score) {
   // Nothing that has been earned is ever lost, in this drum or in another.

@@ -68,3 +68,12 @@ test "whatever is wrong with some drums' scores, just the others are read, and t
   good.record(winner.name, win)
   expect Scores.from_saved(json.encode(opened)) == good
 }
+
+test "a good score is read beside one that's repeated, out of range or nested very deep" {
+  damaged = each(`1,"lavender":2`, `{"ticks":1e999}`, "[".repeat(5000) + "]".repeat(5000))
+  orange = `"orange":{"ticks":900,"has_all_pollen":true,"has_no_flutter":false}`
+  opened = Scores.from_saved(`{"best":{"lavender":` + damaged + "," + orange + "}}") else Scores {}
+  expect json.encode(opened) == `{"best":{` + orange + "}}"
+}
+
+expect Scores.from_saved(each("", "[]", "null", `{"best":5}`, `{"best":{"orange":`)) is none
