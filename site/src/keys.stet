@@ -33,7 +33,7 @@ pub fn key_down(event: KeyEvent) {
 }
 
 fn run_shortcut(event: KeyEvent) {
-  shortcut = @listener.press(event, commands_now()) else return
+  shortcut = @listener.press(as_shortcut(event), commands_now()) else return
   event.prevent_default()
   match shortcut {
     :pause => game.pause()
@@ -44,6 +44,8 @@ fn run_shortcut(event: KeyEvent) {
     :mute => sound.toggle()
   }
 }
+
+fn as_shortcut(event: KeyEvent) -> KeyEvent { event }
 
 fn commands_now() -> List<Command<Shortcut>> {
   var commands: List<Command<Shortcut>> = [Command { id: :mute, label: "Mute", keys: "m" }]
