@@ -1,4 +1,5 @@
 // The keyboard. The bee's keys go by their position, so that W, A and D suit any layout.
+import unicode
 import widgets/shortcuts { Command }
 import ./game
 import ./replay
@@ -45,7 +46,18 @@ fn run_shortcut(event: KeyEvent) {
   }
 }
 
-fn as_shortcut(event: KeyEvent) -> KeyEvent { event }
+// A key that gives a letter of another alphabet goes by its place on a US keyboard.
+fn as_shortcut(event: KeyEvent) -> KeyEvent {
+  place = event.code.strip_prefix("Key") else return event
+  if not event.key.chars.any(is_of_another_alphabet) { return event }
+  KeyEvent { ..event, key: place.lower_ascii() }
+}
+
+// Marks count too, since they're the vowels of an alphabet such as Hindi's.
+fn is_of_another_alphabet(given: Char) -> Bool {
+  (unicode.is_letter(given) or unicode.mark_category(given) is not none)
+    and unicode.script(given) is not (:latin | :common | :inherited)
+}
 
 fn commands_now() -> List<Command<Shortcut>> {
   var commands: List<Command<Shortcut>> = [Command { id: :mute, label: "Mute", keys: "m" }]
