@@ -147,3 +147,21 @@ test "after anything that stores or shows a notice, nothing covers the arrows or
     expect_clear_game(tab)
   }
 }
+
+test "a refused win is stored with the next, but never at the cost of what another tab has saved" {
+  set_time_limit(3m)
+  tab = open_game()
+  tab.set_storage_full(true)
+  play_hop(tab, 54)
+  tab.set_storage_full(false)
+  if each(true, false) {
+    tab.click("Start over")
+    play_hop(tab, 60)
+    expect warning(tab) == "" and tab.stored(:local, "scores") == saved_clover(387, true)
+  } else {
+    theirs = saved_clover(900, true).replace("clover", "orange")
+    tab.store(:local, "scores", theirs, is_heard: each(true, false))
+    win_again(tab)
+    expect warning(tab) == unsaved("score") and tab.stored(:local, "scores") == theirs
+  }
+}
