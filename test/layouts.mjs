@@ -10,7 +10,7 @@ import { tmpdir } from "node:os"
 import { delimiter, extname, join } from "node:path"
 import { setTimeout as sleep } from "node:timers/promises"
 
-const { CHROME, CHROME_PATH, PATH, PORT, SITE, SKIP_FILE } = process.env
+const { CHROME, CHROME_PATH, PATH, SITE, SKIP_FILE, STET_NO_BROWSER_SANDBOX } = process.env
 const names = ["chrome-headless-shell", "chromium", "chromium-browser", "google-chrome"]
 const on_path = names.flatMap(name => PATH.split(delimiter).map(folder => join(folder, name)))
 const chromium = CHROME || CHROME_PATH || on_path.find(existsSync)
@@ -24,14 +24,22 @@ const server = createServer((request, response) => {
   const file = join(SITE, request.url === "/" ? "index.html" : request.url)
   if (!existsSync(file)) return response.writeHead(404).end()
   response.writeHead(200, { "content-type": types[extname(file)] ?? "" }).end(readFileSync(file))
-}).listen(PORT, "127.0.0.1")
+}).listen(0, "127.0.0.1")
+await once(server, "listening")
 
-// It opens nothing but this site, so it can do without the sandbox, which a container may refuse.
 const profile = mkdtempSync(join(tmpdir(), "layouts-"))
-const flags = ["--headless", "--no-sandbox", "--remote-debugging-pipe", `--user-data-dir=${profile}`]
+const flags = ["--headless", "--remote-debugging-pipe", `--user-data-dir=${profile}`]
+if (STET_NO_BROWSER_SANDBOX) flags.push("--no-sandbox")
 const browser = spawn(chromium, flags, {
-  stdio: ["ignore", "ignore", "ignore", "pipe", "pipe"],
+  stdio: ["ignore", "ignore", "pipe", "pipe", "pipe"],
   timeout: 120_000,
+})
+
+let complaints = ""
+browser.stderr.on("data", text => complaints += text)
+browser.on("close", () => {
+  rmSync(profile, { recursive: true, force: true, maxRetries: 10 })
+  assert(!server.listening, `Chromium stopped early:\n${complaints}`)
 })
 
 const waiting = []
@@ -78,13 +86,15 @@ async function play_for_two_seconds() {
 
 async function show_tick_60() {
   await expect("the replay is open", recorded(120, Infinity))
-  await ask(`${find("input")}.value = 60`)
-  await ask(`${find("input")}.dispatchEvent(new Event("input", { bubbles: true }))`)
+
+  // It's one step, since a replay that's playing would move the slider again in between.
+  await ask(`${find("input")}.value = 60
+    ${find("input")}.dispatchEvent(new Event("input", { bubbles: true }))`)
   await expect("it shows tick 60", `${find("#moment")}.textContent.startsWith("0:01.0")`)
 }
 
 try {
-  const url = `http://127.0.0.1:${PORT}/`
+  const url = `http://127.0.0.1:${server.address().port}/`
   const { targetId } = await send("Target.createTarget", { url })
   sessionId = (await send("Target.attachToTarget", { targetId, flatten: true })).sessionId
   await send("Emulation.setFocusEmulationEnabled", { enabled: true })
@@ -98,7 +108,7 @@ try {
     await expect(`${m} mutes`, is_muted)
 
     // It does nothing when it repeats, or with Alt, Ctrl or Meta.
-    for (const more of [{ autoRepeat: true }, { modifiers: 1 }, { modifiers: 2 }, { modifiers: 4 }]) {
+    for (const more of [{ autoRepeat: true }, ...[1, 2, 4].map(modifiers => ({ modifiers }))]) {
       await press([m, "M", more])
       assert(await ask(is_muted), `${m} unmuted with ${JSON.stringify(more)}`)
     }
@@ -127,5 +137,4 @@ try {
   sessionId = undefined
   send("Browser.close")
   await once(browser, "close")
-  rmSync(profile, { recursive: true, force: true, maxRetries: 10 })
 }

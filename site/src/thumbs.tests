@@ -74,8 +74,7 @@ const resting_places: List<List<Text>> = [
   [".map", ".rocker"],
 ]
 
-// The others come down before the tap begins and stay until it's over, or else come and go during
-// it.
+// The others are down for the whole of the tap, or else come and go during it.
 fn tap_among(tab: BrowserTab, button: Str, others: [Text], is_first: Bool) {
   if is_first { tab.finger_down(button, 22.0, 22.0, finger: 10) }
   for i, place in others {
@@ -95,7 +94,7 @@ fn tap_among(tab: BrowserTab, button: Str, others: [Text], is_first: Bool) {
 }
 
 // On a phone that's on its side, the replay has buttons of its own where the game's were.
-test "a tap on any button in the game does just what a click does, whatever other fingers are down" {
+test "a tap on any button in the game does just what a click does, among any other fingers" {
   set_time_limit(5m)
   (width, height) = each((390, 844), (844, 390))
   tab = open_phone(width: width, height: height)
