@@ -78,3 +78,20 @@ test "saved text that can't be read at all is set aside at the next win" {
   expect rows(tab) == ["0:06.4", "No fluttering"]
   expect tab.stored(:local, "scores.unread") == cut_short
 }
+
+test "an unknown drum's score outlasts a win, and text that lost a damaged score is set aside" {
+  set_time_limit(3m)
+  thistle = `"thistle":{"ticks":900,"has_all_pollen":true,"has_no_flutter":true}`
+  earlier = `{"best":{` + thistle + `,"clover":{"ticks":"x"}}}`
+  tab = open_menu()
+  tab.store(:local, "scores", earlier)
+  tab.reload()
+  expect tab.count(css(".drum small", text: "Not yet escaped")) == 6
+  tab.click("Play Clover")
+  play_hop(tab, 54)
+  expect text_of(tab, "h1, [role=alert]") == "She reached the axle in 0:06.4"
+
+  clover = `"clover":{"ticks":387,"has_all_pollen":false,"has_no_flutter":true}`
+  expect tab.stored(:local, "scores") == `{"best":{` + thistle + "," + clover + `}}`
+  expect tab.stored(:local, "scores.replaced") == earlier
+}

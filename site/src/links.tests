@@ -128,3 +128,17 @@ test "a link that doesn't hold a whole win gives the first screen, and changes n
   tab.click("All drums")
   expect not tab.is_visible(refusal)
 }
+
+// README.md gives this link.
+test "a written-out link opens, and a bad one's notice lasts through a choice but not a reload" {
+  set_time_limit(3m)
+  tab = open_elsewhere("/#clover-EzEzEbFaEzErFaEzEzEoFaEzEzEcFaEzEqFaEzEnFaEoFaEpFaEzEfFaEl")
+  expect text_of(tab, "h1, #earned, .honor")
+    == "A friend's run|Reached the axle in 0:06.4|No fluttering"
+  tab.visit("/#nonsense")
+  expect tab.is_visible(refusal) and tab.address() == "/"
+  tab.click("Heather")
+  expect text_of(tab, ".notice, .primary") == "{refusal}|Play Heather"
+  tab.reload()
+  expect text_of(tab, ".notice, .primary") == "Play Clover"
+}

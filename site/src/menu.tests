@@ -54,6 +54,30 @@ test "the preview shows the example from above, with the bee, the combs and the 
   expect flying.all(drop => color_in_preview(tab, drop.spot_at(120).vector()) == (0xff, 0xc6, 0x2e))
 }
 
+// The colors along a line across the preview, which the combs pass as they turn.
+fn colors_across_preview(tab: BrowserTab) -> List<(Int, Int, Int)> {
+  List.filled_by(40, i => color_in_preview(tab, Vector { x: 40.0 * F64(i - 20), y: 200.0 }))
+}
+
+test "with reduced motion the preview stands still, but the game runs" {
+  set_time_limit(3m)
+  tab = open_menu()
+  tab.set_reduced_motion(true)
+  tab.reload()
+  wait(200ms)
+  still = colors_across_preview(tab)
+  wait(3s)
+  expect colors_across_preview(tab) == still
+  tab.set_reduced_motion(false)
+  wait(1s)
+  expect colors_across_preview(tab) != still
+
+  tab.set_reduced_motion(true)
+  tab.click("Play Clover")
+  wait(2s)
+  expect text_of(tab, "#time") == "0:02.0"
+}
+
 fn color_in_preview(tab: BrowserTab, point: Vector) -> (Int, Int, Int) {
   half = tab.bounding_box(css("canvas")).width / 2.0
   rgb_at(tab, "canvas", half + half * point.x / 930.0, half + half * point.y / 930.0)

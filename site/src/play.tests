@@ -1,5 +1,7 @@
 import test_tabs { BrowserTab, css, wait }
-import ./helpers { open_game, open_menu, rgb_at, seconds_played, text_of }
+import ./helpers {
+  has_kept, hop, jump_along, open_game, open_menu, rgb_at, seconds_played, text_of, wait_ticks,
+}
 import ./rules/harvests { Harvest }
 import ./rules/route
 
@@ -132,6 +134,44 @@ test "R starts over, but a browser's own shortcut is left alone" {
   expect seconds_played(tab) > 1.5
   tab.press("r")
   expect seconds_played(tab) == 0.0
+}
+
+// Plays Hop 54 to the axle, and stops before its replay comes.
+fn just_won() -> BrowserTab {
+  tab = open_game()
+  wait_ticks(tab, 54)
+  jump_along(tab, hop(54), 54, 387)
+  expect tab.is_visible("She's out!")
+  tab
+}
+
+test "at the axle there's no pausing, and R starts a race against that win, which is saved" {
+  set_time_limit(3m)
+  tab = just_won()
+  tab.press("escape")
+  expect tab.count(css("dialog")) == 0
+  tab.click("Pause")
+  expect tab.count(css("dialog")) == 0 and tab.is_visible("She's out!")
+
+  tab.press("r")
+  expect text_of(tab, "#time, .racing") == "0:00.0|Racing your best 0:06.4"
+  wait(3s)
+  expect text_of(tab, "h1, #time") == "0:03.0"
+  tab.reload()
+  expect text_of(tab, "#score-clover :is(.best, .honor)") == "0:06.4|No fluttering"
+  expect has_kept(tab, :clover, hop(54))
+}
+
+test "at the axle, V opens the win's replay at once, and neither V nor Escape leaves it" {
+  set_time_limit(3m)
+  tab = just_won()
+  tab.press("v")
+  expect text_of(tab, "h1") == "She reached the axle in 0:06.4"
+  before = tab.screen()
+  for key in ["v", "escape"] {
+    tab.press(key)
+    expect tab.screen() == before
+  }
 }
 
 // After five seconds at the start, the camera has settled 692 from the axle, at a unit to a pixel.

@@ -1,6 +1,8 @@
 // What the page says and does when the browser won't store something.
 import test_tabs { BrowserTab, css, wait }
-import ./helpers { has_kept, hop, keep, open_game, open_phone, play_from, play_hop, text_of }
+import ./helpers {
+  has_kept, hop, keep, open_game, open_menu, open_phone, play_from, play_hop, text_of,
+}
 import ./rules/tape
 import ./speaker { Speaker, Tone }
 
@@ -164,4 +166,31 @@ test "a refused win is stored with the next, but never at the cost of what anoth
     win_again(tab)
     expect warning(tab) == unsaved("score") and tab.stored(:local, "scores") == theirs
   }
+}
+
+test "a refused win's warning is on no later screen, though its time shows until a reload" {
+  set_time_limit(3m)
+  tab = open_menu()
+  keep(tab, :clover, hop(60))
+  tab.set_storage_full(true)
+  tab.click("Play Clover")
+  play_hop(tab, 54)
+  expect warning(tab) == unsaved("win")
+
+  play_from(tab, 100)
+  tab.press("v")
+  expect text_of(tab, "h1") == "Her run so far" and warning(tab) == ""
+  tab.click("All drums")
+  expect text_of(tab, "#score-clover .best") == "0:06.4" and warning(tab) == ""
+  tab.click("Watch your best")
+  expect text_of(tab, "#earned") == "Reached the axle in 0:06.5" and warning(tab) == ""
+
+  tab.click("All drums")
+  tab.click("Watch a bee do it")
+  play_from(tab, 499)
+  wait(2s)
+  expect text_of(tab, "#verdict, .honor, .best") == "Level with the example|Your best is 0:06.4"
+  expect text_of(tab, "#practice").starts_with("Practice") and warning(tab) == ""
+  tab.reload()
+  expect text_of(tab, "#score-clover") == "Not yet escaped"
 }

@@ -1,5 +1,7 @@
 import test_tabs { BrowserTab, css, wait }
-import ./helpers { open_game, rgb_at, seconds_played, text_of, win_clover }
+import ./helpers {
+  hop, keep, link_to, open_game, open_menu, rgb_at, seconds_played, text_of, win_clover,
+}
 import ./rules/bee { Controls }
 import ./rules/plane { Vector }
 
@@ -124,6 +126,21 @@ test "the caption owns up to a flutter" {
   expect text_of(tab, ".from-room p") == "Leap 1 bends by 0°, apart from fluttering"
 }
 
+// She flutters from tick 127 to 144, and bumps a comb at 142.
+test "the caption owns up to a flutter and a bump in one leap" {
+  tab = open_game()
+  wait(2s)
+  tab.press("space")
+  wait(100ms)
+  tab.key_down("space")
+  wait(300ms)
+  tab.key_up("space")
+  wait(600ms)
+  tab.press("v")
+  tab.type("Moment", "180")
+  expect text_of(tab, ".from-room p") == "Leap 1 bends by 0°, apart from fluttering and bumps"
+}
+
 test "reaching the axle opens the replay, whose leaps can be stepped through" {
   set_time_limit(3m)
   tab = open_game()
@@ -177,6 +194,29 @@ test "whichever control was used last, one key takes the replay back to the run"
       expect text_of(tab, "h1, h2, #time") == "0:03.0"
     }
   }
+}
+
+test "in the example, her best and a friend's run, R, V and Escape do nothing, but M works" {
+  set_time_limit(3m)
+  tab = open_menu()
+  keep(tab, :clover, hop(60))
+  for (button, sound) in [
+    ("Watch a bee do it", "false"), ("Watch your best", "true"), ("", "false"),
+  ] {
+    if button.is_empty() { tab.visit(link_to(:clover, hop(54))) } else { tab.click(button) }
+    tab.type("Moment", "100")
+    before = tab.screen()
+    for key in ["r", "v", "escape", "m"] {
+      tab.press(key)
+      expect tab.screen() == before
+    }
+
+    expect tab.stored(:local, "sound") == sound
+    tab.click("All drums")
+  }
+
+  tab.click("Play Clover")
+  expect text_of(tab, ".keys li:last-child") == "M unmute"
 }
 
 test "after five minutes the beekeeper stops, and nothing is earned" {

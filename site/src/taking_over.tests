@@ -145,3 +145,18 @@ test "P takes the moment of the replay that's showing, whatever has the focus" {
   tab.press("v")
   expect ticks_recorded(tab) == "10" and text_of(tab, "#summary").starts_with("Clover")
 }
+
+test "a win from her best in the last drum earns its time and honors, and has no Next" {
+  set_time_limit(3m)
+  tab = open_menu()
+  keep(tab, :manuka, example(:manuka))
+  tab.click("Manuka")
+  tab.click("Watch your best")
+  play_from(tab, 1444)
+  wait(2s)
+  expect text_of(tab, "h1, #verdict, .honor")
+    == "She reached the axle in 0:24.0|Level with your best|All the pollen|No fluttering"
+  expect text_of(tab, "header button") == "All drums|Copy link|Start over"
+  tab.click("All drums")
+  expect text_of(tab, "#score-manuka :is(.best, .honor)") == "0:24.0|All the pollen|No fluttering"
+}
