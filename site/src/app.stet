@@ -1,4 +1,5 @@
 import widgets/tooltips
+import ./drums
 import ./game
 import ./honors
 import ./kept
@@ -31,7 +32,7 @@ view Page() {
       :replay => <Review/>
       :example => <Example/>
       :best(won) => <Best recording={won}/>
-      :friend(won) => <Friend recording={won} key={link.write(game.harvest, won)}/>
+      :friend(won) => <Friend recording={won} key={link.write(drums.chosen, won)}/>
     }
     <tooltips.Tooltips/>
   </main>

@@ -1,12 +1,12 @@
 // The game that's being played: which drum it's in, its run so far, and what the player holds.
 import router
+import ./drums
 import ./honors
 import ./kept
 import ./paint/camera { Camera }
 import ./rivals
 import ./rules/examples { example }
 import ./rules/flight { tick_seconds }
-import ./rules/harvests { Harvest }
 import ./rules/link
 import ./rules/pad { Button, Pad }
 import ./rules/race { Rival }
@@ -22,8 +22,7 @@ const curtain_ticks = 100.0
 pub type Screen = menu | bad_link | playing | paused | replay | example | best(Run) | friend(Run)
 
 pub var screen = Screen.menu
-pub var harvest = Harvest.clover
-pub var current = Run(Harvest.clover.level())
+pub var current = Run(drums.chosen.level())
 
 // Whether the start of that run was played by the example or a friend. Then it isn't hers to save.
 pub var is_practice = false
@@ -40,10 +39,8 @@ var spare = 0.0
 // The picture is up to a tick behind the run, so that it always has two frames to blend.
 pub live time = F64(@current.ticks()) - 1.0 + @spare
 
-pub fn choose(chosen: Harvest) { @harvest = chosen }
-
-pub fn start(chosen: Harvest) {
-  @harvest = chosen
+// Starts at the wall of the chosen drum, against whomever "Race against" says.
+pub fn start() {
   @rival = rivals.chosen
   begin()
 }
@@ -55,11 +52,11 @@ pub fn race_friend(won: Run) {
 
 // A friend stays her rival, but her best may have changed.
 pub fn start_over() {
-  if @rival?.whose == some(:friend) { begin() } else { start(@harvest) }
+  if @rival?.whose == some(:friend) { begin() } else { start() }
 }
 
 fn begin() {
-  @current = Run(@harvest.level())
+  @current = Run(drums.chosen.level())
   @is_practice = false
   @lens = Camera.whole_drum(@current.level.wall)
   set_off()
@@ -69,7 +66,7 @@ fn begin() {
 pub fn play_from(tick: Int) {
   match @screen {
     :replay => go_back(tick)
-    :example => take_over(Rival { whose: :example, run: example(@harvest) }, tick)
+    :example => take_over(Rival { whose: :example, run: example(drums.chosen) }, tick)
     :best(won) => take_over(Rival { whose: :best, run: won }, tick)
     :friend(won) => take_over(Rival { whose: :friend, run: won }, tick)
     :menu | :bad_link | :playing | :paused => return
@@ -119,7 +116,7 @@ task open_links {
   if router.fragment().is_empty() {
     if @screen is :friend(_) { show(:menu) }
   } else if link.open(router.fragment()) is some((drum, won)) {
-    @harvest = drum
+    drums.choose(drum)
     show(:friend(won))
   } else {
     show(:bad_link)
@@ -160,6 +157,6 @@ pub fn play_for(seconds: F64) {
 }
 
 pub fn save_win(score: Score) {
-  honors.record(@harvest, score)
-  kept.keep_if_quickest(@harvest, @current)
+  honors.record(drums.chosen, score)
+  kept.keep_if_quickest(drums.chosen, @current)
 }

@@ -1,7 +1,7 @@
 // The run that the browser keeps for each drum. Each has a key of its own, so that one that can't
 // be read harms no other.
 import storage
-import ./game
+import ./drums
 import ./rules/harvests { Harvest }
 import ./rules/keeping
 import ./rules/run { Run }
@@ -20,8 +20,8 @@ fn read_one(harvest: Harvest) -> Text { Storage.get(:local, prefix + harvest.nam
 fn read_all() -> List<Text> { Harvest.all.map(read_one) }
 
 // The chosen drum's run. A long tape takes a moment to play, so that's done only when it changes.
-live chosen_tape = @tapes[Int(game.harvest)]
-pub live best = tape.win_on(game.harvest.level(), @chosen_tape)
+live chosen_tape = @tapes[Int(drums.chosen)]
+pub live best = tape.win_on(drums.chosen.level(), @chosen_tape)
 
 // It's compared with what's stored now, since another tab may have kept a quicker one.
 pub fn keep_if_quickest(harvest: Harvest, played: Run) {

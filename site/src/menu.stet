@@ -1,5 +1,6 @@
 // The first screen, where a drum is chosen.
 import browser
+import ./drums
 import ./frames { each_frame }
 import ./game
 import ./honors { Honors }
@@ -31,8 +32,8 @@ pub view Menu() {
       </div>
       <RaceAgainst/>
       <div class="row">
-        <button class="primary" autofocus on.click={game.start(game.harvest)}>
-          "Play {game.harvest.title}"
+        <button class="primary" autofocus on.click={game.start()}>
+          "Play {drums.chosen.title}"
         </button>
         <button on.click={game.show(:example)}>"Watch a bee do it"</button>
         if kept.best is some(won) {
@@ -44,7 +45,7 @@ pub view Menu() {
         <Honors score={Score { ticks: 0, has_all_pollen: true, has_no_flutter: true }}/>
       </small>
     </div>
-    <Preview harvest={game.harvest} key={game.harvest}/>
+    <Preview harvest={drums.chosen} key={drums.chosen}/>
   </section>
 }
 
@@ -53,8 +54,8 @@ view Choice(harvest: Harvest) {
     class="plain drum"
     aria-label={harvest.title}
     aria-describedby="score-{harvest.name}"
-    aria-pressed={harvest == game.harvest}
-    on.click={game.choose(harvest)}
+    aria-pressed={harvest == drums.chosen}
+    on.click={drums.choose(harvest)}
   >
     <span class="cell">{Int(harvest) + 1}</span>
     <span>

@@ -2,6 +2,7 @@
 import browser
 import icons { Icon }
 import widgets/dialog
+import ./drums
 import ./frames { each_frame }
 import ./game
 import ./gauges { Gauges, Practice, Racing, Spin, practice_words }
@@ -22,7 +23,7 @@ const forecast_ticks = 150
 fn paint_stage(canvas: HTMLCanvasElement) {
   brush = picture.aim(canvas, game.lens) else return
   scene = Scene { run: game.current, time: game.time }
-  picture.paint_close_up(brush, game.lens, scene, game.harvest)
+  picture.paint_close_up(brush, game.lens, scene, drums.chosen)
   paint_ghost(brush, scene, game.rival, :drum, 1.1)
   if not game.current.is_over() {
     now = game.current.now()
@@ -47,7 +48,7 @@ pub view Play() {
   // The advice shows for as long as she's near the wall, where it covers nothing.
   live is_near_wall = game.lens.distance > game.current.level.wall - 260.0
 
-  <section class="play" aria-label={game.harvest.title}>
+  <section class="play" aria-label={drums.chosen.title}>
     <canvas
       class="stage"
       role="img"
@@ -79,7 +80,7 @@ pub view Play() {
       on.mount={await each_frame(_ => paint_corner_map(element))}
     ></canvas>
     <aside class="advice" class.hidden={not @is_near_wall}>
-      <p><strong>"{game.harvest.title}. "</strong>{game.harvest.hint}</p>
+      <p><strong>"{drums.chosen.title}. "</strong>{drums.chosen.hint}</p>
       <KeyList/>
     </aside>
     <Thumbs/>

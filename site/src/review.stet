@@ -1,10 +1,12 @@
 // The screen around a replay, which says how the run went and what to do next.
 import browser
+import ./drums
 import ./game
 import ./honors { Honors }
 import ./kept
 import ./replay { Replay }
 import ./rules/examples { example }
+import ./rules/harvests { Harvest }
 import ./rules/level { pollen_count }
 import ./rules/race { Rival }
 import ./rules/readings
@@ -28,30 +30,35 @@ fn summary(played: Run) -> Text {
   "{gathered} of {pollen_count} pollen · {emptied} of {played.drops.size} cells emptied"
 }
 
+fn move_on_to(next: Harvest) {
+  drums.choose(next)
+  game.start()
+}
+
 pub view Review() {
   <Sheet title={headline(game.current)} recording={game.current} rival={game.rival}>
-    if game.current.is_won() { <CopyLink harvest={game.harvest} won={game.current}/> }
+    if game.current.is_won() { <CopyLink harvest={drums.chosen} won={game.current}/> }
     <button on.click={game.start_over()}>"Start over"</button>
     if not game.current.is_over() {
       <button class="primary" on.click={game.show(:playing)}>"Carry on"</button>
-    } else if game.current.is_won() and game.harvest.next() is some(next) {
-      <button class="primary" on.click={game.start(next)}>"Next: {next.title}"</button>
+    } else if game.current.is_won() and drums.chosen.next() is some(next) {
+      <button class="primary" on.click={move_on_to(next)}>"Next: {next.title}"</button>
     }
   </Sheet>
 }
 
 pub view Example() {
-  live recording = example(game.harvest)
+  live recording = example(drums.chosen)
 
   <Sheet title="One way to the axle" recording={@recording}>
-    <button class="primary" on.click={game.start(game.harvest)}>"Try it yourself"</button>
+    <button class="primary" on.click={game.start()}>"Try it yourself"</button>
   </Sheet>
 }
 
 pub view Best(recording: Run) {
   <Sheet title="Your best run" recording={recording}>
-    <CopyLink harvest={game.harvest} won={recording}/>
-    <button class="primary" on.click={game.start(game.harvest)}>"Play {game.harvest.title}"</button>
+    <CopyLink harvest={drums.chosen} won={recording}/>
+    <button class="primary" on.click={game.start()}>"Play {drums.chosen.title}"</button>
   </Sheet>
 }
 
@@ -75,7 +82,7 @@ view Sheet(title: Str, recording: Run, rival: Rival? = none, children: view()) {
       <hgroup>
         <h1>{title}</h1>
         <p>
-          <span id="summary">"{game.harvest.title} · {summary(recording)}"</span>
+          <span id="summary">"{drums.chosen.title} · {summary(recording)}"</span>
           if score_of(recording) is some(score) {
             if game.screen == :replay { <Standing score={score}/> }
             if game.screen is :best(_) | :friend(_) { <Earned score={score}/> }
@@ -90,7 +97,7 @@ view Sheet(title: Str, recording: Run, rival: Rival? = none, children: view()) {
         children()
       </div>
     </header>
-    <Replay recording={recording} rival={rival} harvest={game.harvest}/>
+    <Replay recording={recording} rival={rival} harvest={drums.chosen}/>
   </section>
 }
 
@@ -99,7 +106,7 @@ view Standing(score: Score) {
     <strong id="verdict">{verdict}</strong>
   }
   if not game.is_practice { <Honors score={score}/> }
-  if honors.best_in(game.harvest) is some(best) {
+  if honors.best_in(drums.chosen) is some(best) {
     <span class="best">"Your best is {readings.clock(best.ticks)}"</span>
   }
   if not game.is_practice and refused(honors.has_failed, kept.has_failed) is some(what) {

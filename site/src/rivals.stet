@@ -1,5 +1,5 @@
 // Whom the player has chosen to race, and the control that chooses.
-import ./game
+import ./drums
 import ./kept
 import ./rules/examples { example }
 import ./rules/race { Rival }
@@ -15,7 +15,7 @@ var against = Against.best
 // The rival in the chosen drum. It's live so that starting over doesn't work her run out again.
 pub live chosen: Rival? = match @against {
   :best => kept.best.map(run => Rival { whose: :best, run })
-  :example => Rival { whose: :example, run: example(game.harvest) }
+  :example => Rival { whose: :example, run: example(drums.chosen) }
   :nobody => none
 }
 
