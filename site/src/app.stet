@@ -8,6 +8,7 @@ import ./menu { Menu }
 import ./play { Play }
 import ./review { Best, Example, Friend, Review }
 import ./rules/link
+import ./screens
 import ./share { BrowserClipboard, Copier }
 import ./sound
 import ./speaker { Speaker, WebAudio }
@@ -26,7 +27,7 @@ claim never uses kept.keep_if_quickest except [game.save_win]
 
 view Page() {
   <main class="dark" on.keydown={keys.key_down(event)} on.keyup={keys.key_up(event)}>
-    match game.screen {
+    match screens.showing {
       :menu | :bad_link => <Menu/>
       :playing | :paused => <Play/>
       :replay => <Review/>

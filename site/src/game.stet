@@ -1,5 +1,5 @@
 // The game that's being played: which drum it's in, its run so far, and what the player holds.
-import router
+import ./buttons
 import ./drums
 import ./honors
 import ./kept
@@ -7,21 +7,16 @@ import ./paint/camera { Camera }
 import ./rivals
 import ./rules/examples { example }
 import ./rules/flight { tick_seconds }
-import ./rules/link
-import ./rules/pad { Button, Pad }
 import ./rules/race { Rival }
 import ./rules/run { Run }
 import ./rules/scene { Scene }
 import ./rules/scores { Score, score_of }
+import ./screens
 import ./sound
 
 // The game stays on the screen for this many ticks after it's over, and then the replay begins.
 const curtain_ticks = 100.0
 
-// A bad link gives the first screen, with a notice.
-pub type Screen = menu | bad_link | playing | paused | replay | example | best(Run) | friend(Run)
-
-pub var screen = Screen.menu
 pub var current = Run(drums.chosen.level())
 
 // Whether the start of that run was played by the example or a friend. Then it isn't hers to save.
@@ -29,7 +24,6 @@ pub var is_practice = false
 
 // It's settled as a race begins, so a win that's kept doesn't become its own rival.
 pub var rival: Rival? = none
-pub var buttons = Pad()
 pub var lens = Camera.whole_drum(860.0)
 
 // How much of the next tick has already gone by, from 0 to 1. Once the run is over, it goes on
@@ -64,7 +58,7 @@ fn begin() {
 
 // Goes on from that tick of the replay that's showing.
 pub fn play_from(tick: Int) {
-  match @screen {
+  match screens.showing {
     :replay => go_back(tick)
     :example => take_over(Rival { whose: :example, run: example(drums.chosen) }, tick)
     :best(won) => take_over(Rival { whose: :best, run: won }, tick)
@@ -98,33 +92,11 @@ fn go_on(so_far: Run, is_borrowed: Bool) {
 fn set_off() {
   @spare = 0.0
   sound.chirp()
-  show(:playing)
-}
-
-// A key that's let go on another screen may never be reported, so this lets go of them all.
-pub fn show(next: Screen) {
-  @screen = next
-  @buttons = Pad()
-
-  // A link stays in the address only while its run shows, or opening it again would do nothing.
-  if next is not :friend(_) and not router.fragment().is_empty() { router.replace("/") }
-}
-
-task open_links {
-  restart on router.fragment()
-
-  if router.fragment().is_empty() {
-    if @screen is :friend(_) { show(:menu) }
-  } else if link.open(router.fragment()) is some((drum, won)) {
-    drums.choose(drum)
-    show(:friend(won))
-  } else {
-    show(:bad_link)
-  }
+  screens.show(:playing)
 }
 
 pub fn pause() {
-  if @screen == :playing and not @current.is_over() { show(:paused) }
+  if screens.showing == :playing and not @current.is_over() { screens.show(:paused) }
 }
 
 task pause_when_left {
@@ -134,26 +106,20 @@ task pause_when_left {
   }
 }
 
-pub fn press(source: Str, button: Button) { @buttons.press(source, button) }
-
-pub fn slide(source: Str, button: Button) { @buttons.slide(source, button) }
-
-pub fn release(source: Str) { @buttons.release(source) }
-
 // The rules move in whole ticks, however fast the screen is.
 pub fn play_for(seconds: F64) {
-  if @screen != :playing { return }
+  if screens.showing != :playing { return }
   @spare += seconds / tick_seconds
   while @spare >= 1.0 and not @current.is_over() {
     @spare -= 1.0
-    controls = @buttons.take_controls(@current.level, @current.now())
+    controls = buttons.take_controls(@current)
     @current.advance(controls)
     sound.play_latest(@current)
     if not @is_practice and score_of(@current) is some(score) { save_win(score) }
   }
 
   @lens = @lens.following(Scene { run: @current, time: @time }.bee(:drum), seconds)
-  if @spare > curtain_ticks { show(:replay) }
+  if @spare > curtain_ticks { screens.show(:replay) }
 }
 
 pub fn save_win(score: Score) {

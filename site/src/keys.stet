@@ -1,9 +1,11 @@
 // The keyboard. The bee's keys go by their position, so that W, A and D suit any layout.
 import unicode
 import widgets/shortcuts { Command }
+import ./buttons
 import ./game
 import ./replay
 import ./rules/pad { Button }
+import ./screens
 import ./sound
 
 type Shortcut = pause | replay | carry_on | play_from_here | start_over | mute
@@ -23,11 +25,11 @@ pub fn key_down(event: KeyEvent) {
   // A repeat would close a dialog, or press a button, that appeared after the key went down.
   if event.repeat and event.key is "Escape" | " " { event.prevent_default() }
 
-  if game.screen == :playing and button_for(event.code) is some(button) {
+  if screens.showing == :playing and button_for(event.code) is some(button) {
     event.prevent_default()
 
     // A key that was held through a pause may run again, but only a fresh press jumps.
-    if not event.repeat or button != :jump { game.press(event.code, button) }
+    if not event.repeat or button != :jump { buttons.press(event.code, button) }
   } else if not event.repeat {
     run_shortcut(event)
   }
@@ -38,8 +40,8 @@ fn run_shortcut(event: KeyEvent) {
   event.prevent_default()
   match shortcut {
     :pause => game.pause()
-    :replay => game.show(:replay)
-    :carry_on => game.show(:playing)
+    :replay => screens.show(:replay)
+    :carry_on => screens.show(:playing)
     :play_from_here => game.play_from(replay.shown_tick)
     :start_over => game.start_over()
     :mute => sound.toggle()
@@ -61,22 +63,22 @@ fn is_of_another_alphabet(given: Char) -> Bool {
 
 fn commands_now() -> List<Command<Shortcut>> {
   var commands: List<Command<Shortcut>> = [Command { id: :mute, label: "Mute", keys: "m" }]
-  if game.screen is :playing | :paused | :replay {
+  if screens.showing is :playing | :paused | :replay {
     commands.push(Command { id: :start_over, label: "Start over", keys: "r" })
   }
 
-  if game.screen == :playing {
+  if screens.showing == :playing {
     commands.push(Command { id: :pause, label: "Pause", keys: "escape" })
   }
 
-  if game.screen is :playing | :paused {
+  if screens.showing is :playing | :paused {
     commands.push(Command { id: :replay, label: "Replay", keys: "v" })
-  } else if game.screen == :replay and not game.current.is_over() {
+  } else if screens.showing == :replay and not game.current.is_over() {
     commands.push(Command { id: :carry_on, label: "Carry on", keys: "v" })
     commands.push(Command { id: :carry_on, label: "Carry on", keys: "escape" })
   }
 
-  if game.screen is :replay | :example | :best(_) | :friend(_) {
+  if screens.showing is :replay | :example | :best(_) | :friend(_) {
     commands.push(Command { id: :play_from_here, label: "Play from here", keys: "p" })
   }
 
@@ -85,8 +87,8 @@ fn commands_now() -> List<Command<Shortcut>> {
 
 pub fn key_up(event: KeyEvent) {
   // Some browsers click the focused button when Space comes up, even if its press was prevented.
-  if game.screen == :playing and event.code == "Space" { event.prevent_default() }
-  game.release(event.code)
+  if screens.showing == :playing and event.code == "Space" { event.prevent_default() }
+  buttons.release(event.code)
 }
 
 pub view KeyList() {

@@ -13,9 +13,10 @@ import ./rules/harvests { Harvest }
 import ./rules/readings
 import ./rules/scene { Scene }
 import ./rules/scores { Score }
+import ./screens
 
 pub view Menu() {
-  if game.screen == :bad_link {
+  if screens.showing == :bad_link {
     <p class="notice" role="alert">"That link doesn't hold a run."</p>
   }
   <section class="menu">
@@ -35,9 +36,9 @@ pub view Menu() {
         <button class="primary" autofocus on.click={game.start()}>
           "Play {drums.chosen.title}"
         </button>
-        <button on.click={game.show(:example)}>"Watch a bee do it"</button>
+        <button on.click={screens.show(:example)}>"Watch a bee do it"</button>
         if kept.best is some(won) {
-          <button on.click={game.show(:best(won))}>"Watch your best"</button>
+          <button on.click={screens.show(:best(won))}>"Watch your best"</button>
         }
       </div>
       <small class="legend">

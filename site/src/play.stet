@@ -2,6 +2,7 @@
 import browser
 import icons { Icon }
 import widgets/dialog
+import ./buttons
 import ./drums
 import ./frames { each_frame }
 import ./game
@@ -14,6 +15,7 @@ import ./paint/guide
 import ./paint/map { paint_map }
 import ./paint/picture
 import ./rules/scene { Scene }
+import ./screens
 import ./sound
 import ./thumbs { Thumbs }
 
@@ -27,7 +29,7 @@ fn paint_stage(canvas: HTMLCanvasElement) {
   paint_ghost(brush, scene, game.rival, :drum, 1.1)
   if not game.current.is_over() {
     now = game.current.now()
-    forecast = now.forecast(scene.run.level, game.buttons.heading(), forecast_ticks)
+    forecast = now.forecast(scene.run.level, buttons.heading, forecast_ticks)
     guide.paint_forecast(brush, now, forecast)
   }
 
@@ -67,7 +69,7 @@ pub view Play() {
         aria-label="Replay"
         data-tip="Replay from above"
         data-tip-keys="V"
-        on.press={game.show(:replay)}
+        on.press={screens.show(:replay)}
       >
         <Icon name={icons.eye}/>
       </Tool>
@@ -92,7 +94,7 @@ pub view Play() {
         "Now see it from above…"
       </p>
     }
-    if game.screen == :paused { <Paused/> }
+    if screens.showing == :paused { <Paused/> }
   </section>
 }
 
@@ -122,7 +124,7 @@ view Paused() {
     class="paused"
     on.keydown={keys.key_down(event)}
     aria-label="Paused"
-    on.close={game.show(:playing)}
+    on.close={screens.show(:playing)}
   >
     <hgroup>
       <h2>"Paused"</h2>
@@ -136,10 +138,10 @@ view Paused() {
       <input type="checkbox" role="switch" checked={sound.is_on} on.change={sound.toggle()}/>"Sound"
     </label>
     <div class="choices">
-      <button class="primary" autofocus on.click={game.show(:playing)}>"Carry on"</button>
-      <button on.click={game.show(:replay)}>"Replay from above"</button>
+      <button class="primary" autofocus on.click={screens.show(:playing)}>"Carry on"</button>
+      <button on.click={screens.show(:replay)}>"Replay from above"</button>
       <button on.click={game.start_over()}>"Start over"</button>
-      <button on.click={game.show(:menu)}>"All drums"</button>
+      <button on.click={screens.show(:menu)}>"All drums"</button>
     </div>
   </dialog.Dialog>
 }

@@ -12,6 +12,7 @@ import ./rules/race { Rival }
 import ./rules/readings
 import ./rules/run { Run }
 import ./rules/scores { Score, score_of }
+import ./screens
 import ./share { CopyLink }
 
 fn headline(played: Run) -> Text {
@@ -40,7 +41,7 @@ pub view Review() {
     if game.current.is_won() { <CopyLink harvest={drums.chosen} won={game.current}/> }
     <button on.click={game.start_over()}>"Start over"</button>
     if not game.current.is_over() {
-      <button class="primary" on.click={game.show(:playing)}>"Carry on"</button>
+      <button class="primary" on.click={screens.show(:playing)}>"Carry on"</button>
     } else if game.current.is_won() and drums.chosen.next() is some(next) {
       <button class="primary" on.click={move_on_to(next)}>"Next: {next.title}"</button>
     }
@@ -84,16 +85,16 @@ view Sheet(title: Str, recording: Run, rival: Rival? = none, children: view()) {
         <p>
           <span id="summary">"{drums.chosen.title} · {summary(recording)}"</span>
           if score_of(recording) is some(score) {
-            if game.screen == :replay { <Standing score={score}/> }
-            if game.screen is :best(_) | :friend(_) { <Earned score={score}/> }
+            if screens.showing == :replay { <Standing score={score}/> }
+            if screens.showing is :best(_) | :friend(_) { <Earned score={score}/> }
           }
-          if game.screen == :replay and game.is_practice {
+          if screens.showing == :replay and game.is_practice {
             <span id="practice">"Practice: it began as another bee's run, so it isn't saved."</span>
           }
         </p>
       </hgroup>
       <div class="row">
-        <button on.click={game.show(:menu)}>"All drums"</button>
+        <button on.click={screens.show(:menu)}>"All drums"</button>
         children()
       </div>
     </header>

@@ -1,5 +1,6 @@
 // The controls for a touch screen: a rocker for the left thumb, and a button for the right.
 import icons { Icon }
+import ./buttons
 import ./game
 import ./rules/pad { Button }
 
@@ -14,24 +15,24 @@ fn side(event: PointerEvent) -> Button {
 pub view Thumbs() {
   <div
     class="thumbs"
-    on.pointerup={game.release(finger(event))}
-    on.pointercancel={game.release(finger(event))}
+    on.pointerup={buttons.release(finger(event))}
+    on.pointercancel={buttons.release(finger(event))}
     on.contextmenu.prevent={}
   >
     <div
       class="rocker"
       role="group"
       aria-label="Run"
-      on.pointerdown={game.press(finger(event), side(event))}
-      on.pointermove={game.slide(finger(event), side(event))}
+      on.pointerdown={buttons.press(finger(event), side(event))}
+      on.pointermove={buttons.slide(finger(event), side(event))}
     >
-      <span class.held={game.buttons.heading() == :left}><Icon name={icons.arrow_left}/></span>
-      <span class.held={game.buttons.heading() == :right}><Icon name={icons.arrow_right}/></span>
+      <span class.held={buttons.heading == :left}><Icon name={icons.arrow_left}/></span>
+      <span class.held={buttons.heading == :right}><Icon name={icons.arrow_right}/></span>
     </div>
     <div
       class="jump"
-      class.held={game.buttons.is_held(:jump)}
-      on.pointerdown={game.press(finger(event), :jump)}
+      class.held={buttons.is_jump_held}
+      on.pointerdown={buttons.press(finger(event), :jump)}
       on.pointermove={}
     >
       if game.current.now().bee.is_standing() { "Jump" } else { "Flutter" }
