@@ -1,29 +1,33 @@
 import widgets/tooltips
 import ./drums
 import ./game
-import ./honors
 import ./kept
 import ./keys
 import ./menu { Menu }
 import ./play { Play }
 import ./review { Best, Example, Friend, Review }
 import ./rules/link
+import ./saved_scores
 import ./screens
 import ./share { BrowserClipboard, Copier }
 import ./sound
 import ./speaker { Speaker, WebAudio }
+import ./wins
 
 with Speaker = WebAudio {}, Copier = BrowserClipboard {}
 
-// Only playing changes a time, an honor or a kept run. A replay or a link can't.
-claim never uses honors.record except [game.play_for]
-claim never uses kept.keep_if_quickest except [game.play_for]
-claim never uses Storage.set except [honors.record, kept.keep_if_quickest, sound.toggle]
+// Together, these say that only a win that she plays herself changes a time, an honor or a kept
+// run. Each step leaves one way to reach the step above it.
+// 1. Apart from the sound's switch, two functions write to storage.
+claim never uses Storage.set except [saved_scores.record, kept.keep_if_quickest, sound.toggle]
 
-// Nor can practice, which began as the example's run or a friend's.
-claim before game.save_win(_) { not game.is_practice }
-claim never uses honors.record except [game.save_win]
-claim never uses kept.keep_if_quickest except [game.save_win]
+// 2. Both are called only to save a win.
+claim never uses saved_scores.record except [wins.save]
+claim never uses kept.keep_if_quickest except [wins.save]
+
+// 3. A win is saved only as it's played, so never by a replay or a link, and never in practice.
+claim never uses wins.save except [game.play_for]
+claim before wins.save(_, _, _) { not game.is_practice }
 
 view Page() {
   <main class="dark" on.keydown={keys.key_down(event)} on.keyup={keys.key_up(event)}>

@@ -1,8 +1,6 @@
 // The game that's being played: which drum it's in, its run so far, and what the player holds.
 import ./buttons
 import ./drums
-import ./honors
-import ./kept
 import ./paint/camera { Camera }
 import ./rivals
 import ./rules/examples { example }
@@ -10,9 +8,10 @@ import ./rules/flight { tick_seconds }
 import ./rules/race { Rival }
 import ./rules/run { Run }
 import ./rules/scene { Scene }
-import ./rules/scores { Score, score_of }
+import ./rules/scores { score_of }
 import ./screens
 import ./sound
+import ./wins { Refused }
 
 // The game stays on the screen for this many ticks after it's over, and then the replay begins.
 const curtain_ticks = 100.0
@@ -21,6 +20,9 @@ pub var current = Run(drums.chosen.level())
 
 // Whether the start of that run was played by the example or a friend. Then it isn't hers to save.
 pub var is_practice = false
+
+// What the browser wouldn't store of that run. It's none unless the run is a win of her own.
+pub var refused: Refused? = none
 
 // It's settled as a race begins, so a win that's kept doesn't become its own rival.
 pub var rival: Rival? = none
@@ -90,6 +92,7 @@ fn go_on(so_far: Run, is_borrowed: Bool) {
 }
 
 fn set_off() {
+  @refused = none
   @spare = 0.0
   sound.chirp()
   screens.show(:playing)
@@ -115,14 +118,11 @@ pub fn play_for(seconds: F64) {
     controls = buttons.take_controls(@current)
     @current.advance(controls)
     sound.play_latest(@current)
-    if not @is_practice and score_of(@current) is some(score) { save_win(score) }
+    if not @is_practice and score_of(@current) is some(score) {
+      @refused = wins.save(drums.chosen, @current, score)
+    }
   }
 
   @lens = @lens.following(Scene { run: @current, time: @time }.bee(:drum), seconds)
   if @spare > curtain_ticks { screens.show(:replay) }
-}
-
-pub fn save_win(score: Score) {
-  honors.record(drums.chosen, score)
-  kept.keep_if_quickest(drums.chosen, @current)
 }

@@ -12,9 +12,6 @@ const prefix = "run/"
 var tapes = read_all()
 live other_tabs = storage.watch(prefix, on.outside_change: @tapes = read_all())
 
-// Whether the latest win should have been kept, and the browser refused.
-pub var has_failed = false
-
 fn read_one(harvest: Harvest) -> Text { Storage.get(:local, prefix + harvest.name) else "" }
 
 fn read_all() -> List<Text> { Harvest.all.map(read_one) }
@@ -23,9 +20,11 @@ fn read_all() -> List<Text> { Harvest.all.map(read_one) }
 live chosen_tape = @tapes[Int(drums.chosen)]
 pub live best = tape.win_on(drums.chosen.level(), @chosen_tape)
 
-// It's compared with what's stored now, since another tab may have kept a quicker one.
-pub fn keep_if_quickest(harvest: Harvest, played: Run) {
-  @has_failed = keeping.replacement(read_one(harvest), played) is some(text)
+// Returns false if the run should have been kept, and the browser refused it. It's compared with
+// what's stored now, since another tab may have kept a quicker one.
+pub fn keep_if_quickest(harvest: Harvest, played: Run) -> Bool {
+  is_refused = keeping.replacement(read_one(harvest), played) is some(text)
     and not Storage.set(:local, prefix + harvest.name, text)
   @tapes = read_all()
+  not is_refused
 }

@@ -13,6 +13,7 @@ import ./rules/harvests { Harvest }
 import ./rules/readings
 import ./rules/scene { Scene }
 import ./rules/scores { Score }
+import ./saved_scores
 import ./screens
 
 pub view Menu() {
@@ -62,7 +63,7 @@ view Choice(harvest: Harvest) {
     <span>
       <strong>{harvest.title}</strong>
       <small id="score-{harvest.name}">
-        if honors.best_in(harvest) is some(score) {
+        if saved_scores.best_in(harvest) is some(score) {
           <span class="best">{readings.clock(score.ticks)}</span>
           <Honors score={score} is_brief={true}/>
         } else {

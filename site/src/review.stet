@@ -3,7 +3,6 @@ import browser
 import ./drums
 import ./game
 import ./honors { Honors }
-import ./kept
 import ./replay { Replay }
 import ./rules/examples { example }
 import ./rules/harvests { Harvest }
@@ -12,6 +11,7 @@ import ./rules/race { Rival }
 import ./rules/readings
 import ./rules/run { Run }
 import ./rules/scores { Score, score_of }
+import ./saved_scores
 import ./screens
 import ./share { CopyLink }
 
@@ -107,19 +107,12 @@ view Standing(score: Score) {
     <strong id="verdict">{verdict}</strong>
   }
   if not game.is_practice { <Honors score={score}/> }
-  if honors.best_in(drums.chosen) is some(best) {
+  if saved_scores.best_in(drums.chosen) is some(best) {
     <span class="best">"Your best is {readings.clock(best.ticks)}"</span>
   }
-  if not game.is_practice and refused(honors.has_failed, kept.has_failed) is some(what) {
-    <span role="alert">"This browser wouldn't keep this {what}, so it wasn't saved."</span>
+  if game.refused is some(what) {
+    <span role="alert">"This browser wouldn't keep this {what.name}, so it wasn't saved."</span>
   }
-}
-
-table refused(is_score_refused: Bool, is_run_refused: Bool) -> Str? {
-  true  | true  => "win"
-  true  | false => "score"
-  false | true  => "run"
-  false | false => none
 }
 
 // For a run whose time isn't in the title.
