@@ -1,4 +1,5 @@
 import widgets/tooltips
+import ./clock
 import ./drums
 import ./game
 import ./kept
@@ -26,7 +27,7 @@ claim never uses saved_scores.record except [wins.save]
 claim never uses kept.keep_if_quickest except [wins.save]
 
 // 3. A win is saved only as it's played, so never by a replay or a link, and never in practice.
-claim never uses wins.save except [game.play_for]
+claim never uses wins.save except [clock.play_for]
 claim before wins.save(_, _, _) { not game.is_practice }
 
 view Page() {

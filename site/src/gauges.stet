@@ -1,6 +1,7 @@
 // The figures along the top of the game.
 import icons { Icon }
 import ./game
+import ./rivals
 import ./rules/level { pollen_count }
 import ./rules/readings
 
@@ -19,7 +20,7 @@ pub view Gauges() {
 }
 
 pub view Racing() {
-  if game.rival is some(rival) {
+  if rivals.current is some(rival) {
     <p class="racing panel">
       "Racing {rival.whose.phrase} " <strong>{readings.clock(rival.run.ticks())}</strong>
     </p>

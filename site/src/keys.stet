@@ -2,11 +2,13 @@
 import unicode
 import widgets/shortcuts { Command }
 import ./buttons
+import ./clock
 import ./game
 import ./replay
 import ./rules/pad { Button }
 import ./screens
 import ./sound
+import ./starts
 
 type Shortcut = pause | replay | carry_on | play_from_here | start_over | mute
 
@@ -39,11 +41,11 @@ fn run_shortcut(event: KeyEvent) {
   shortcut = @listener.press(as_shortcut(event), commands_now()) else return
   event.prevent_default()
   match shortcut {
-    :pause => game.pause()
+    :pause => clock.pause()
     :replay => screens.show(:replay)
     :carry_on => screens.show(:playing)
-    :play_from_here => game.play_from(replay.shown_tick)
-    :start_over => game.start_over()
+    :play_from_here => starts.play_from(replay.shown_tick)
+    :start_over => starts.start_over()
     :mute => sound.toggle()
   }
 }

@@ -2,7 +2,6 @@
 import browser
 import ./drums
 import ./frames { each_frame }
-import ./game
 import ./honors { Honors }
 import ./kept
 import ./paint/picture
@@ -15,6 +14,7 @@ import ./rules/scene { Scene }
 import ./rules/scores { Score }
 import ./saved_scores
 import ./screens
+import ./starts
 
 pub view Menu() {
   if screens.showing == :bad_link {
@@ -34,7 +34,7 @@ pub view Menu() {
       </div>
       <RaceAgainst/>
       <div class="row">
-        <button class="primary" autofocus on.click={game.start()}>
+        <button class="primary" autofocus on.click={starts.play()}>
           "Play {drums.chosen.title}"
         </button>
         <button on.click={screens.show(:example)}>"Watch a bee do it"</button>

@@ -3,30 +3,34 @@ import browser
 import icons { Icon }
 import widgets/dialog
 import ./buttons
+import ./clock
 import ./drums
 import ./frames { each_frame }
 import ./game
 import ./gauges { Gauges, Practice, Racing, Spin, practice_words }
 import ./keys { KeyList }
+import ./lens
 import ./paint/bee { paint_bee }
 import ./paint/camera { Camera }
 import ./paint/ghost { paint_ghost }
 import ./paint/guide
 import ./paint/map { paint_map }
 import ./paint/picture
+import ./rivals
 import ./rules/scene { Scene }
 import ./screens
 import ./sound
+import ./starts
 import ./thumbs { Thumbs }
 
 // The dots look this far ahead, which is longer than any ordinary jump.
 const forecast_ticks = 150
 
 fn paint_stage(canvas: HTMLCanvasElement) {
-  brush = picture.aim(canvas, game.lens) else return
-  scene = Scene { run: game.current, time: game.time }
-  picture.paint_close_up(brush, game.lens, scene, drums.chosen)
-  paint_ghost(brush, scene, game.rival, :drum, 1.1)
+  brush = picture.aim(canvas, lens.camera) else return
+  scene = Scene { run: game.current, time: clock.time }
+  picture.paint_close_up(brush, lens.camera, scene, drums.chosen)
+  paint_ghost(brush, scene, rivals.current, :drum, 1.1)
   if not game.current.is_over() {
     now = game.current.now()
     forecast = now.forecast(scene.run.level, buttons.heading, forecast_ticks)
@@ -36,19 +40,19 @@ fn paint_stage(canvas: HTMLCanvasElement) {
   guide.paint_wake(brush, scene)
 
   // At the axle she climbs out of the drum, toward the screen.
-  climb = if game.current.is_won() { max(game.time - F64(game.current.ticks()), 0.0) } else { 0.0 }
+  climb = if game.current.is_won() { max(clock.time - F64(game.current.ticks()), 0.0) } else { 0.0 }
   paint_bee(brush, scene, :drum, 1.1 + (climb / 40.0).powi(2))
 }
 
 fn paint_corner_map(canvas: HTMLCanvasElement) {
-  overview = Camera { ..Camera.whole_drum(game.current.level.wall), down: game.lens.down }
+  overview = Camera { ..Camera.whole_drum(game.current.level.wall), down: lens.camera.down }
   brush = picture.aim(canvas, overview) else return
-  paint_map(brush, Scene { run: game.current, time: game.time }, game.rival)
+  paint_map(brush, Scene { run: game.current, time: clock.time }, rivals.current)
 }
 
 pub view Play() {
   // The advice shows for as long as she's near the wall, where it covers nothing.
-  live is_near_wall = game.lens.distance > game.current.level.wall - 260.0
+  live is_near_wall = lens.camera.distance > game.current.level.wall - 260.0
 
   <section class="play" aria-label={drums.chosen.title}>
     <canvas
@@ -56,7 +60,7 @@ pub view Play() {
       role="img"
       aria-label="The bee in the drum"
       on.mount={await each_frame(seconds => {
-        game.play_for(seconds)
+        clock.play_for(seconds)
         paint_stage(element)
       })}
     ></canvas>
@@ -73,7 +77,7 @@ pub view Play() {
       >
         <Icon name={icons.eye}/>
       </Tool>
-      <Tool aria-label="Pause" on.press={game.pause()}><Icon name={icons.pause}/></Tool>
+      <Tool aria-label="Pause" on.press={clock.pause()}><Icon name={icons.pause}/></Tool>
     </nav>
     <canvas
       class="map"
@@ -140,7 +144,7 @@ view Paused() {
     <div class="choices">
       <button class="primary" autofocus on.click={screens.show(:playing)}>"Carry on"</button>
       <button on.click={screens.show(:replay)}>"Replay from above"</button>
-      <button on.click={game.start_over()}>"Start over"</button>
+      <button on.click={starts.start_over()}>"Start over"</button>
       <button on.click={screens.show(:menu)}>"All drums"</button>
     </div>
   </dialog.Dialog>

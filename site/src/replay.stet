@@ -2,7 +2,6 @@
 import browser
 import icons { Icon }
 import ./frames { each_frame }
-import ./game
 import ./paint/picture
 import ./paint/trails { leap_color }
 import ./rules/flight { tick_seconds }
@@ -12,6 +11,7 @@ import ./rules/race { Rival }
 import ./rules/readings
 import ./rules/run { Run }
 import ./rules/scene { Scene, Viewpoint }
+import ./starts
 
 // The replay opens this many ticks before the first leap.
 const lead_in = 45
@@ -126,7 +126,7 @@ pub view Replay(recording: Run, rival: Rival?, harvest: Harvest) {
       data-tip-keys="P"
       aria-keyshortcuts="P"
       aria-disabled={not recording.can_go_on_from(@tick)}
-      on.click={game.play_from(@tick)}
+      on.click={starts.play_from(@tick)}
     >
       "Play from here"
     </button>

@@ -4,6 +4,7 @@ import ./drums
 import ./game
 import ./honors { Honors }
 import ./replay { Replay }
+import ./rivals
 import ./rules/examples { example }
 import ./rules/harvests { Harvest }
 import ./rules/level { pollen_count }
@@ -14,6 +15,7 @@ import ./rules/scores { Score, score_of }
 import ./saved_scores
 import ./screens
 import ./share { CopyLink }
+import ./starts
 
 fn headline(played: Run) -> Text {
   if played.is_won() {
@@ -33,13 +35,13 @@ fn summary(played: Run) -> Text {
 
 fn move_on_to(next: Harvest) {
   drums.choose(next)
-  game.start()
+  starts.play()
 }
 
 pub view Review() {
-  <Sheet title={headline(game.current)} recording={game.current} rival={game.rival}>
+  <Sheet title={headline(game.current)} recording={game.current} rival={rivals.current}>
     if game.current.is_won() { <CopyLink harvest={drums.chosen} won={game.current}/> }
-    <button on.click={game.start_over()}>"Start over"</button>
+    <button on.click={starts.start_over()}>"Start over"</button>
     if not game.current.is_over() {
       <button class="primary" on.click={screens.show(:playing)}>"Carry on"</button>
     } else if game.current.is_won() and drums.chosen.next() is some(next) {
@@ -52,20 +54,20 @@ pub view Example() {
   live recording = example(drums.chosen)
 
   <Sheet title="One way to the axle" recording={@recording}>
-    <button class="primary" on.click={game.start()}>"Try it yourself"</button>
+    <button class="primary" on.click={starts.play()}>"Try it yourself"</button>
   </Sheet>
 }
 
 pub view Best(recording: Run) {
   <Sheet title="Your best run" recording={recording}>
     <CopyLink harvest={drums.chosen} won={recording}/>
-    <button class="primary" on.click={game.start()}>"Play {drums.chosen.title}"</button>
+    <button class="primary" on.click={starts.play()}>"Play {drums.chosen.title}"</button>
   </Sheet>
 }
 
 pub view Friend(recording: Run) {
   <Sheet title="A friend's run" recording={recording}>
-    <button class="primary" on.click={game.race_friend(recording)}>"Race this run"</button>
+    <button class="primary" on.click={starts.race_friend(recording)}>"Race this run"</button>
   </Sheet>
 }
 
@@ -103,7 +105,7 @@ view Sheet(title: Str, recording: Run, rival: Rival? = none, children: view()) {
 }
 
 view Standing(score: Score) {
-  if game.rival is some(rival) and rival.verdict(game.current) is some(verdict) {
+  if rivals.current is some(rival) and rival.verdict(game.current) is some(verdict) {
     <strong id="verdict">{verdict}</strong>
   }
   if not game.is_practice { <Honors score={score}/> }
