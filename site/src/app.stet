@@ -1,13 +1,11 @@
 import widgets/tooltips
 import ./clock
-import ./drums
 import ./game
 import ./kept
 import ./keys
 import ./menu { Menu }
 import ./play { Play }
-import ./review { Best, Example, Friend, Review }
-import ./rules/link
+import ./review { GameReview, WatchedReview }
 import ./saved_scores
 import ./screens
 import ./share { BrowserClipboard, Copier }
@@ -35,10 +33,8 @@ view Page() {
     match screens.showing {
       :menu | :bad_link => <Menu/>
       :playing | :paused => <Play/>
-      :replay => <Review/>
-      :example => <Example/>
-      :best(won) => <Best recording={won}/>
-      :friend(won) => <Friend recording={won} key={link.write(drums.chosen, won)}/>
+      :replay(:game) => <GameReview/>
+      :replay(:watched(rival)) => <WatchedReview watched={rival}/>
     }
     <tooltips.Tooltips/>
   </main>

@@ -28,7 +28,7 @@ pub fn play_for(seconds: F64) {
   }
 
   lens.follow(Scene { run: game.current, time: @time }.bee(:drum), seconds)
-  if @spare > curtain_ticks { screens.show(:replay) }
+  if @spare > curtain_ticks { screens.show(:replay(:game)) }
 }
 
 pub fn pause() {

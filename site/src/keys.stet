@@ -42,7 +42,7 @@ fn run_shortcut(event: KeyEvent) {
   event.prevent_default()
   match shortcut {
     :pause => clock.pause()
-    :replay => screens.show(:replay)
+    :replay => screens.show(:replay(:game))
     :carry_on => screens.show(:playing)
     :play_from_here => starts.play_from(replay.shown_tick)
     :start_over => starts.start_over()
@@ -65,7 +65,7 @@ fn is_of_another_alphabet(given: Char) -> Bool {
 
 fn commands_now() -> List<Command<Shortcut>> {
   var commands: List<Command<Shortcut>> = [Command { id: :mute, label: "Mute", keys: "m" }]
-  if screens.showing is :playing | :paused | :replay {
+  if screens.showing is :playing | :paused | :replay(:game) {
     commands.push(Command { id: :start_over, label: "Start over", keys: "r" })
   }
 
@@ -75,12 +75,12 @@ fn commands_now() -> List<Command<Shortcut>> {
 
   if screens.showing is :playing | :paused {
     commands.push(Command { id: :replay, label: "Replay", keys: "v" })
-  } else if screens.showing == :replay and not game.current.is_over() {
+  } else if screens.showing is :replay(:game) and not game.current.is_over() {
     commands.push(Command { id: :carry_on, label: "Carry on", keys: "v" })
     commands.push(Command { id: :carry_on, label: "Carry on", keys: "escape" })
   }
 
-  if screens.showing is :replay | :example | :best(_) | :friend(_) {
+  if screens.showing is :replay(_) {
     commands.push(Command { id: :play_from_here, label: "Play from here", keys: "p" })
   }
 

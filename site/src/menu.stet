@@ -37,9 +37,11 @@ pub view Menu() {
         <button class="primary" autofocus on.click={starts.play()}>
           "Play {drums.chosen.title}"
         </button>
-        <button on.click={screens.show(:example)}>"Watch a bee do it"</button>
+        <button on.click={screens.watch(:example, example(drums.chosen))}>
+          "Watch a bee do it"
+        </button>
         if kept.best is some(won) {
-          <button on.click={screens.show(:best(won))}>"Watch your best"</button>
+          <button on.click={screens.watch(:best, won)}>"Watch your best"</button>
         }
       </div>
       <small class="legend">

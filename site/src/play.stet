@@ -73,7 +73,7 @@ pub view Play() {
         aria-label="Replay"
         data-tip="Replay from above"
         data-tip-keys="V"
-        on.press={screens.show(:replay)}
+        on.press={screens.show(:replay(:game))}
       >
         <Icon name={icons.eye}/>
       </Tool>
@@ -143,7 +143,7 @@ view Paused() {
     </label>
     <div class="choices">
       <button class="primary" autofocus on.click={screens.show(:playing)}>"Carry on"</button>
-      <button on.click={screens.show(:replay)}>"Replay from above"</button>
+      <button on.click={screens.show(:replay(:game))}>"Replay from above"</button>
       <button on.click={starts.start_over()}>"Start over"</button>
       <button on.click={screens.show(:menu)}>"All drums"</button>
     </div>

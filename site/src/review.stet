@@ -5,13 +5,13 @@ import ./game
 import ./honors { Honors }
 import ./replay { Replay }
 import ./rivals
-import ./rules/examples { example }
 import ./rules/harvests { Harvest }
 import ./rules/level { pollen_count }
+import ./rules/link
 import ./rules/race { Rival }
 import ./rules/readings
 import ./rules/run { Run }
-import ./rules/scores { Score, score_of }
+import ./rules/scores { score_of }
 import ./saved_scores
 import ./screens
 import ./share { CopyLink }
@@ -38,8 +38,9 @@ fn move_on_to(next: Harvest) {
   starts.play()
 }
 
-pub view Review() {
+pub view GameReview() {
   <Sheet title={headline(game.current)} recording={game.current} rival={rivals.current}>
+    view remarks() { <Standing/> }
     if game.current.is_won() { <CopyLink harvest={drums.chosen} won={game.current}/> }
     <button on.click={starts.start_over()}>"Start over"</button>
     if not game.current.is_over() {
@@ -50,30 +51,41 @@ pub view Review() {
   </Sheet>
 }
 
-pub view Example() {
-  live recording = example(drums.chosen)
+pub view WatchedReview(watched: Rival) {
+  match watched.whose {
+    :example => <Example recording={watched.run}/>
+    :best => <Best recording={watched.run}/>
+    // One link can be opened straight after another, with no screen between them. The key starts
+    // the replay afresh then, or it would keep the earlier run's moment, speed and pictures.
+    :friend => <Friend recording={watched.run} key={link.write(drums.chosen, watched.run)}/>
+  }
+}
 
-  <Sheet title="One way to the axle" recording={@recording}>
+view Example(recording: Run) {
+  <Sheet title="One way to the axle" recording={recording}>
     <button class="primary" on.click={starts.play()}>"Try it yourself"</button>
   </Sheet>
 }
 
-pub view Best(recording: Run) {
+view Best(recording: Run) {
   <Sheet title="Your best run" recording={recording}>
+    view remarks() { <Earned won={recording}/> }
     <CopyLink harvest={drums.chosen} won={recording}/>
     <button class="primary" on.click={starts.play()}>"Play {drums.chosen.title}"</button>
   </Sheet>
 }
 
-pub view Friend(recording: Run) {
+view Friend(recording: Run) {
   <Sheet title="A friend's run" recording={recording}>
+    view remarks() { <Earned won={recording}/> }
     <button class="primary" on.click={starts.race_friend(recording)}>"Race this run"</button>
   </Sheet>
 }
 
-// The section takes the focus, so that a last press of Space doesn't land on a button. It
-// starts at its title, however far a phone had scrolled down the first screen.
-view Sheet(title: Str, recording: Run, rival: Rival? = none, children: view()) {
+// The remarks follow the run's summary, and the children are the buttons that follow All drums.
+// The section takes the focus, so that a last press of Space doesn't land on a button. It starts at
+// its title, however far a phone had scrolled down the first screen.
+view Sheet(title: Str, recording: Run, rival: Rival? = none, remarks: view(), children: view()) {
   <section
     class="review"
     tabindex="-1"
@@ -86,13 +98,7 @@ view Sheet(title: Str, recording: Run, rival: Rival? = none, children: view()) {
         <h1>{title}</h1>
         <p>
           <span id="summary">"{drums.chosen.title} · {summary(recording)}"</span>
-          if score_of(recording) is some(score) {
-            if screens.showing == :replay { <Standing score={score}/> }
-            if screens.showing is :best(_) | :friend(_) { <Earned score={score}/> }
-          }
-          if screens.showing == :replay and game.is_practice {
-            <span id="practice">"Practice: it began as another bee's run, so it isn't saved."</span>
-          }
+          remarks()
         </p>
       </hgroup>
       <div class="row">
@@ -104,21 +110,29 @@ view Sheet(title: Str, recording: Run, rival: Rival? = none, children: view()) {
   </section>
 }
 
-view Standing(score: Score) {
-  if rivals.current is some(rival) and rival.verdict(game.current) is some(verdict) {
-    <strong id="verdict">{verdict}</strong>
-  }
-  if not game.is_practice { <Honors score={score}/> }
-  if saved_scores.best_in(drums.chosen) is some(best) {
-    <span class="best">"Your best is {readings.clock(best.ticks)}"</span>
+// What became of the game's own run.
+view Standing() {
+  if score_of(game.current) is some(score) {
+    if rivals.current is some(rival) and rival.verdict(game.current) is some(verdict) {
+      <strong id="verdict">{verdict}</strong>
+    }
+    if not game.is_practice { <Honors score={score}/> }
+    if saved_scores.best_in(drums.chosen) is some(best) {
+      <span class="best">"Your best is {readings.clock(best.ticks)}"</span>
+    }
   }
   if game.refused is some(what) {
     <span role="alert">"This browser wouldn't keep this {what.name}, so it wasn't saved."</span>
   }
+  if game.is_practice {
+    <span id="practice">"Practice: it began as another bee's run, so it isn't saved."</span>
+  }
 }
 
 // For a run whose time isn't in the title.
-view Earned(score: Score) {
-  <span id="earned">"Reached the axle in {readings.clock(score.ticks)}"</span>
-  <Honors score={score}/>
+view Earned(won: Run) {
+  if score_of(won) is some(score) {
+    <span id="earned">"Reached the axle in {readings.clock(score.ticks)}"</span>
+    <Honors score={score}/>
+  }
 }

@@ -4,12 +4,19 @@ import router
 import ./buttons
 import ./drums
 import ./rules/link
+import ./rules/race { Rival, Whose }
 import ./rules/run { Run }
 
 // A bad link gives the first screen, with a notice.
-pub type Screen = menu | bad_link | playing | paused | replay | example | best(Run) | friend(Run)
+pub type Screen = menu | bad_link | playing | paused | replay(Subject)
+
+// A replay is of the game that she's playing, or else of the example, her best or a friend's run.
+// Any of those becomes her rival if she plays on from it.
+pub type Subject = game | watched(Rival)
 
 pub var showing = Screen.menu
+
+live is_showing_link = @showing is :replay(:watched(rival)) and rival.whose == :friend
 
 pub fn show(next: Screen) {
   @showing = next
@@ -18,17 +25,19 @@ pub fn show(next: Screen) {
   buttons.release_all()
 
   // If the link stayed, opening it again would do nothing.
-  if next is not :friend(_) and not router.fragment().is_empty() { router.replace("/") }
+  if not @is_showing_link and not router.fragment().is_empty() { router.replace("/") }
 }
+
+pub fn watch(whose: Whose, run: Run) { show(:replay(:watched(Rival { whose, run }))) }
 
 task open_links {
   restart on router.fragment()
 
   if router.fragment().is_empty() {
-    if @showing is :friend(_) { show(:menu) }
+    if @is_showing_link { show(:menu) }
   } else if link.open(router.fragment()) is some((harvest, won)) {
     drums.choose(harvest)
-    show(:friend(won))
+    watch(:friend, won)
   } else {
     show(:bad_link)
   }

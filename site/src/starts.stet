@@ -6,7 +6,6 @@ import ./game
 import ./lens
 import ./paint/camera { Camera }
 import ./rivals
-import ./rules/examples { example }
 import ./rules/race { Rival }
 import ./rules/run { Run }
 import ./screens
@@ -30,10 +29,8 @@ pub fn start_over() {
 // Goes on from that tick of the replay that's showing.
 pub fn play_from(tick: Int) {
   match screens.showing {
-    :replay => go_back(tick)
-    :example => take_over(Rival { whose: :example, run: example(drums.chosen) }, tick)
-    :best(won) => take_over(Rival { whose: :best, run: won }, tick)
-    :friend(won) => take_over(Rival { whose: :friend, run: won }, tick)
+    :replay(:game) => go_back(tick)
+    :replay(:watched(rival)) => take_over(rival, tick)
     :menu | :bad_link | :playing | :paused => return
   }
 }
