@@ -44,7 +44,7 @@ fn run_shortcut(event: KeyEvent) {
     :pause => clock.pause()
     :replay => screens.show(:replay(:game))
     :carry_on => screens.show(:playing)
-    :play_from_here => starts.play_from(replay.shown_tick)
+    :play_from_here => replay.play_from_here()
     :start_over => starts.start_over()
     :mute => sound.toggle()
   }

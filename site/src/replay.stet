@@ -22,19 +22,24 @@ table Speed | label: Str | factor: F64 {
   fast      | "3×"       | 3.0
 }
 
-// The tick of the replay that's on the screen, for the keyboard, which is heard outside this view.
-pub var shown_tick = 0
+// The moment that the replay shows, in ticks. It's kept outside the view for the P key, which the
+// whole page hears. Only one replay shows at a time, and each sets this as it opens.
+var time = 0.0
+live tick = @time.floor().to_int_clamped()
+
+pub fn play_from_here() { starts.play_from(@tick) }
 
 pub view Replay(recording: Run, rival: Rival?, harvest: Harvest) {
   live spans = leaps.leaps(recording)
   live end = F64(recording.ticks())
-  var time = F64(max((leaps.leaps(recording).first()?.from else 0) - lead_in, 0))
   var is_playing = true
   var speed = Speed.normal
-  live tick = @time.floor().to_int_clamped()
   live current = leaps.latest(@spans, @time)
   live previous = (@current else 0) - 1
   live next = (@current else -1) + 1
+
+  // This runs before the view is first drawn.
+  task open_before_first_leap { @time = F64(max((@spans.first()?.from else 0) - lead_in, 0)) }
 
   task keep_playing {
     run while @is_playing
@@ -43,12 +48,6 @@ pub view Replay(recording: Run, rival: Rival?, harvest: Harvest) {
       @time = min(@time + seconds / tick_seconds * @speed.factor, @end)
       if @time == @end { @is_playing = false }
     })
-  }
-
-  task tell_the_keyboard {
-    restart on @tick
-
-    @shown_tick = @tick
   }
 
   fn toggle() {
@@ -126,7 +125,7 @@ pub view Replay(recording: Run, rival: Rival?, harvest: Harvest) {
       data-tip-keys="P"
       aria-keyshortcuts="P"
       aria-disabled={not recording.can_go_on_from(@tick)}
-      on.click={starts.play_from(@tick)}
+      on.click={play_from_here()}
     >
       "Play from here"
     </button>
