@@ -10,11 +10,6 @@ import ./game
 import ./gauges { Gauges, Practice, Racing, Spin, practice_words }
 import ./keys { KeyList }
 import ./lens
-import ./paint/bee { paint_bee }
-import ./paint/camera { Camera }
-import ./paint/ghost { paint_ghost }
-import ./paint/guide
-import ./paint/map { paint_map }
 import ./paint/picture
 import ./rivals
 import ./rules/scene { Scene }
@@ -23,31 +18,14 @@ import ./sound
 import ./starts
 import ./thumbs { Thumbs }
 
-// The dots look this far ahead, which is longer than any ordinary jump.
-const forecast_ticks = 150
-
-fn paint_stage(canvas: HTMLCanvasElement) {
-  brush = picture.aim(canvas, lens.camera) else return
+fn draw_stage(canvas: HTMLCanvasElement) {
   scene = Scene { run: game.current, time: clock.time }
-  picture.paint_close_up(brush, lens.camera, scene, drums.chosen)
-  paint_ghost(brush, scene, rivals.current, :drum, 1.1)
-  if not game.current.is_over() {
-    now = game.current.now()
-    forecast = now.forecast(scene.run.level, buttons.heading, forecast_ticks)
-    guide.paint_forecast(brush, now, forecast)
-  }
-
-  guide.paint_wake(brush, scene)
-
-  // At the axle she climbs out of the drum, toward the screen.
-  climb = if game.current.is_won() { max(clock.time - F64(game.current.ticks()), 0.0) } else { 0.0 }
-  paint_bee(brush, scene, :drum, 1.1 + (climb / 40.0).powi(2))
+  picture.paint_game(canvas, lens.camera, scene, rivals.current, buttons.heading, drums.chosen)
 }
 
-fn paint_corner_map(canvas: HTMLCanvasElement) {
-  overview = Camera { ..Camera.whole_drum(game.current.level.wall), down: lens.camera.down }
-  brush = picture.aim(canvas, overview) else return
-  paint_map(brush, Scene { run: game.current, time: clock.time }, rivals.current)
+fn draw_map(canvas: HTMLCanvasElement) {
+  scene = Scene { run: game.current, time: clock.time }
+  picture.paint_corner_map(canvas, lens.camera, scene, rivals.current)
 }
 
 pub view Play() {
@@ -61,7 +39,7 @@ pub view Play() {
       aria-label="The bee in the drum"
       on.mount={await each_frame(seconds => {
         clock.play_for(seconds)
-        paint_stage(element)
+        draw_stage(element)
       })}
     ></canvas>
     <Gauges/>
@@ -83,7 +61,7 @@ pub view Play() {
       class="map"
       role="img"
       aria-label="A map of the drum"
-      on.mount={await each_frame(_ => paint_corner_map(element))}
+      on.mount={await each_frame(_ => draw_map(element))}
     ></canvas>
     <aside class="advice" class.hidden={not @is_near_wall}>
       <p><strong>"{drums.chosen.title}. "</strong>{drums.chosen.hint}</p>

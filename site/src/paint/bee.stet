@@ -11,22 +11,45 @@ const dark = "#2b1a10"
 const outline = "#fff7dc"
 const sticky = "rgb(255 160 20 / 0.85)"
 
-// Her feet point outward. `size` enlarges her in a picture of the whole drum.
+// `size` enlarges her in a picture of the whole drum.
 pub fn paint_bee(brush: Pen, scene: Scene, viewpoint: Viewpoint, size: F64) {
   bee = scene.frame().bee
-  at = scene.bee(viewpoint)
-  placed(brush, at, at.angle(), () => {
-    paint_strength(brush, bee)
-    stretch = stretch_of(scene)
-    brush.translate(0, bee_radius)
-    brush.scale(size / stretch * (if bee.faces_left { -1.0 } else { 1.0 }), size * stretch)
-    brush.translate(0, -bee_radius)
+  if bee.strength != full_strength {
+    at_bee(brush, scene, viewpoint, () => paint_strength(brush, bee))
+  }
+
+  as_bee(brush, scene, viewpoint, size, stretch_of(scene), () => {
     paint_legs(brush, bee, scene.time)
     paint_body(brush)
     paint_head(brush, scene.time)
     paint_wings(brush, bee, scene.time)
     if bee.gum > 0 { paint_gum(brush, bee) }
   })
+}
+
+// Runs `paint` with the pen where the scene's bee is, facing as she does. She grows from her feet,
+// and a `stretch` above 1 makes her taller and thinner.
+pub fn as_bee(
+  brush: Pen,
+  scene: Scene,
+  viewpoint: Viewpoint,
+  size: F64,
+  stretch: F64,
+  paint: fn(),
+) {
+  facing = if scene.frame().bee.faces_left { -1.0 } else { 1.0 }
+  at_bee(brush, scene, viewpoint, () => {
+    brush.translate(0, bee_radius)
+    brush.scale(size / stretch * facing, size * stretch)
+    brush.translate(0, -bee_radius)
+    paint()
+  })
+}
+
+// Her feet point outward.
+fn at_bee(brush: Pen, scene: Scene, viewpoint: Viewpoint, paint: fn()) {
+  at = scene.bee(viewpoint)
+  placed(brush, at, at.angle(), paint)
 }
 
 // She stretches for a moment as she jumps, and squashes as she lands.
@@ -120,9 +143,8 @@ fn paint_gum(brush: Pen, bee: Bee) {
   brush.global_alpha = 1
 }
 
-// A bar over her head shows how much flutter she has left, unless she has it all.
+// A bar over her head shows how much flutter she has left.
 fn paint_strength(brush: Pen, bee: Bee) {
-  if bee.strength == full_strength { return }
   left = xy(-18.0, -44.0)
   brush.begin_path()
   line(brush, [left, xy(18.0, -44.0)])

@@ -1,24 +1,18 @@
 // A rival. It has the bee's outline and none of her colors, and what's behind it shows through.
 import browser
 import math { tau }
-import ../rules/comb { bee_radius }
 import ../rules/race { Rival }
 import ../rules/scene { Scene, Viewpoint }
+import ./bee { as_bee }
 import ./pen { Pen, circle, fill, fill_oval, line, placed, stroke, xy }
 
 pub const mist = "rgb(215 232 255 / 0.5)"
 pub const rim = "rgb(215 232 255 / 0.85)"
 
-// `scene` is the player's own. The ghost is placed and sized as `paint_bee` would the rival's bee.
+// `scene` is the player's own. The ghost never stretches or squashes.
 pub fn paint_ghost(brush: Pen, scene: Scene, rival: Rival?, viewpoint: Viewpoint, size: F64) {
   ghost = rival?.ghost_at(scene) else return
-  bee = ghost.frame().bee
-  at = ghost.bee(viewpoint)
-  placed(brush, at, at.angle(), () => {
-    brush.translate(0, bee_radius)
-    brush.scale(if bee.faces_left { -size } else { size }, size)
-    brush.translate(0, -bee_radius)
-
+  as_bee(brush, ghost, viewpoint, size, 1.0, () => {
     // The body and the head are one shape, so that it's no thicker where they overlap.
     brush.begin_path()
     brush.ellipse(-4.0, -1.0, 19.5, 14.5, 0, 0, tau)
@@ -34,7 +28,8 @@ pub fn paint_ghost(brush: Pen, scene: Scene, rival: Rival?, viewpoint: Viewpoint
     circle(brush, xy(17.0, -6.0), 2.5)
     stroke(brush, 1.8, rim)
 
-    raised = if bee.is_fluttering { 1.2 + 0.6 * (ghost.time * 2.3).sin() } else { 0.6 }
+    is_fluttering = ghost.frame().bee.is_fluttering
+    raised = if is_fluttering { 1.2 + 0.6 * (ghost.time * 2.3).sin() } else { 0.6 }
     placed(brush, xy(2.0, -13.0), -raised, () => {
       fill_oval(brush, xy(-13.0, 0.0), xy(13.0, 6.0), "rgb(215 232 255 / 0.25)")
       stroke(brush, 1.2, rim)
