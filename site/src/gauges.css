@@ -1,7 +1,26 @@
+/* Each panel is placed by the sizes of those before it, so if one changes size, change it here too.
+   They were measured with text of 16px. --inset, --panel-gap and --tools-width are in play.css. */
+.gauges,
+.spin,
+.racing,
+.under-rival {
+  /* The gauges and the spin's panel are equally tall, and each makes a row. */
+  --gauges-height: 58px;
+  --row-height: calc(var(--gauges-height) + var(--panel-gap));
+  --second-row: calc(var(--inset) + var(--row-height));
+  --third-row: calc(var(--inset) + 2 * var(--row-height));
+
+  /* The height of the rival's panel, with a gap below it. */
+  --racing-room: 2.1rem;
+
+  /* The width of the gauges in a window under 760px, with a gap beside them. */
+  --gauges-room: 13.6rem;
+}
+
 .gauges {
   position: absolute;
-  top: 12px;
-  left: 12px;
+  top: var(--inset);
+  left: var(--inset);
   display: flex;
   gap: 0.4rem;
   margin: 0;
@@ -32,29 +51,31 @@ strong {
 }
 
 .racing,
-.practice {
+.under-rival {
   position: absolute;
-  top: 76px;
-  left: 12px;
+  top: var(--second-row);
+  left: var(--inset);
   margin: 0;
   padding: 0.2rem 0.9rem;
-  color: var(--ghost);
   font-size: 0.85rem;
+}
+
+.racing {
+  color: var(--ghost);
 }
 
 .racing strong {
   font-size: inherit;
 }
 
-/* A practice run always has a rival, so this goes below her. */
-.practice {
-  margin-top: 2.1rem;
-  color: var(--honey);
+/* This places the practice notice. A practice run always has a rival, so it goes below her. */
+.under-rival {
+  margin-top: var(--racing-room);
 }
 
 .spin {
   position: absolute;
-  top: 12px;
+  top: var(--inset);
   left: 50%;
   translate: -50%;
   display: flex;
@@ -92,23 +113,27 @@ strong {
   }
 
   .spin {
-    top: 76px;
-    left: 12px;
+    top: var(--second-row);
+    left: var(--inset);
     translate: none;
   }
 
   .racing,
-  .practice {
-    top: 140px;
+  .under-rival {
+    top: var(--third-row);
   }
 }
 
-/* A small phone on its side has no room below the gauges, but has some beside them. */
+/* A small phone on its side has no room below the gauges, but has some between them and the
+   tools. */
 @media (440px <= width < 760px) and (height < 480px) {
-  .practice {
-    top: 12px;
-    left: calc(12px + 13.6rem);
-    max-width: calc(100% - 30px - 19.6rem);
+  .under-rival {
+    --after-gauges: calc(var(--inset) + var(--gauges-room));
+    --before-tools: calc(var(--panel-gap) + var(--tools-width) + var(--inset));
+
+    top: var(--inset);
+    left: var(--after-gauges);
+    max-width: calc(100% - var(--after-gauges) - var(--before-tools));
     margin-top: 0;
     padding-inline: 0.6rem;
   }

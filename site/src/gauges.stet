@@ -1,11 +1,10 @@
 // The figures along the top of the game.
 import icons { Icon }
 import ./game
+import ./practice { PracticeNotice }
 import ./rivals
 import ./rules/level { pollen_count }
 import ./rules/readings
-
-pub const practice_words = "Practice: this run isn't saved."
 
 pub view Gauges() {
   live now = game.current.now()
@@ -28,7 +27,7 @@ pub view Racing() {
 }
 
 pub view Practice() {
-  if game.is_practice { <p class="practice panel">{practice_words}</p> }
+  <PracticeNotice class="under-rival panel"/>
 }
 
 // The arrow points the way that the floor is carrying her.

@@ -1,4 +1,11 @@
 .play {
+  /* The panels and the tools keep this far from the window's edges, and this far apart. */
+  --inset: 12px;
+  --panel-gap: 6px;
+
+  /* Room for Replay and Pause, at their size on a touch screen. gauges.css keeps clear of it. */
+  --tools-width: 6rem;
+
   position: fixed;
   inset: 0;
   overflow: hidden;
@@ -14,10 +21,10 @@
 
 .tools {
   position: absolute;
-  top: 12px;
-  right: 12px;
+  top: var(--inset);
+  right: var(--inset);
   display: flex;
-  gap: 6px;
+  gap: var(--panel-gap);
 }
 
 .map {
@@ -54,12 +61,8 @@ hgroup {
   margin-bottom: 0.5rem;
 }
 
-hgroup > * {
+hgroup :global(> *) {
   margin: 0;
-}
-
-.practice {
-  color: var(--honey);
 }
 
 label {

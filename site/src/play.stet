@@ -7,10 +7,11 @@ import ./clock
 import ./drums
 import ./frames { each_frame }
 import ./game
-import ./gauges { Gauges, Practice, Racing, Spin, practice_words }
+import ./gauges { Gauges, Practice, Racing, Spin }
 import ./keys { KeyList }
 import ./lens
 import ./paint/picture
+import ./practice { PracticeNotice }
 import ./rivals
 import ./rules/scene { Scene }
 import ./screens
@@ -110,7 +111,7 @@ view Paused() {
   >
     <hgroup>
       <h2>"Paused"</h2>
-      if game.is_practice { <p class="practice">{practice_words}</p> }
+      <PracticeNotice/>
     </hgroup>
     <p class="muted">
       "Get her to the glowing axle. For honors, gather all the pollen, or never flutter."

@@ -1,0 +1,3 @@
+.practice {
+  color: var(--honey);
+}
