@@ -1,17 +1,16 @@
 // Finds the ghost by comparing a race's pictures with those of the same run against nobody.
 import test_tabs { BrowserTab, css, wait }
 import ./helpers {
-  finish, hop, jump_along, open_menu, play_from, play_hop, rgb_at, seconds_played, text_of,
-  wait_ticks,
+  finish, hop, jump_along, open_menu, play_from, play_hop, seconds_played, text_of, wait_ticks,
 }
+import ./pixels { Canvas, Color, close_up, whole_drum }
 import ./rules/examples { example }
 import ./rules/frame { Frame }
+import ./rules/harvests { Harvest }
 import ./rules/plane { Vector }
 import ./rules/scene { Viewpoint }
 
 with test_tabs
-
-type Color = (Int, Int, Int)
 
 fn race(against: Str) -> BrowserTab {
   tab = open_menu()
@@ -36,27 +35,21 @@ fn back_of(at: Vector, size: F64) -> Vector {
   at + Vector { y: 18.0 - 19.0 * size }.turned(at.angle())
 }
 
-// For a canvas that shows the whole of Clover. The map isn't opaque, so this is the color on black.
-fn color_on(tab: BrowserTab, canvas: Str, point: Vector) -> Color {
-  half = tab.bounding_box(css(canvas)).width / 2.0
-  color = tab.color_at(css(canvas), half + half * point.x / 930.0, half + half * point.y / 930.0)
-  (color.r * color.a / 255, color.g * color.a / 255, color.b * color.a / 255)
-}
-
 // What one of the replay's pictures shows where the example's bee is, and where she has been.
 data Sample { spot: Color, trail: List<Color>, grains: List<Color> }
 
 fn sample(tab: BrowserTab, tick: Int, viewpoint: Viewpoint) -> Sample {
   tab.type("Moment", "{tick}")
   wait(200ms)
-  (canvas, rival) = (".from-{viewpoint.name} canvas", example(:clover))
+  rival = example(:clover)
+  picture = whole_drum(tab, ".from-{viewpoint.name} canvas", rival.level)
   at = seen(rival.frames[min(tick, 500)], viewpoint)
   passed = List.filled_by(min(tick, 500) / 20, i => seen(rival.frames[20 * i], viewpoint))
   turn = if viewpoint == :room { hop(0).frames[tick].drum.angle } else { 0.0 }
   Sample {
-    spot: color_on(tab, canvas, back_of(at, 860.0 / 480.0)),
-    trail: passed.filter(it => (it - at).length() > 90.0).map(it => color_on(tab, canvas, it)),
-    grains: rival.level.pollen.map(grain => color_on(tab, canvas, grain.vector().turned(turn))),
+    spot: picture.color_at(back_of(at, rival.level.wall / 480.0)),
+    trail: passed.filter(it => (it - at).length() > 90.0).map(it => picture.color_at(it)),
+    grains: rival.level.pollen.map(grain => picture.color_at(grain.vector().turned(turn))),
   }
 }
 
@@ -88,9 +81,10 @@ test "both pictures of a replay have the ghost until it's at the axle, and nothi
   }
 }
 
-// At 0:03.5 the picture is at tick 209, and the camera has settled 692 from the axle.
-// This gives the colors of the ghost's spot in the game and on the map, and then of the first
-// grain.
+fn map_of(tab: BrowserTab) -> Canvas { whole_drum(tab, ".map", Harvest.clover.level()) }
+
+// At 0:03.5 the picture is at tick 209, and the camera has settled on her at the start. This gives
+// the colors of the ghost's spot in the game and on the map, and then of the first grain.
 fn colors_in_game(tab: BrowserTab) -> List<Color> {
   tab.resize(800, 800)
   wait(100ms)
@@ -98,12 +92,12 @@ fn colors_in_game(tab: BrowserTab) -> List<Color> {
   rival = example(:clover)
   (at, grain) = (seen(rival.frames[209], :drum), rival.level.pollen[0].vector())
   expect rival.frames[209].pollen.has(0)
-  back = back_of(at, 1.1)
+  (stage, map) = (close_up(tab, rival.level.start().vector()), map_of(tab))
   colors: List<Color> = [
-    rgb_at(tab, ".stage", 400.0 + back.x, 400.0 + back.y - 692.0),
-    color_on(tab, ".map", at),
-    rgb_at(tab, ".stage", 400.0 + grain.x, 400.0 + grain.y - 692.0),
-    color_on(tab, ".map", grain),
+    stage.color_at(back_of(at, 1.1)),
+    map.color_at(at),
+    stage.color_at(grain),
+    map.color_at(grain),
   ]
 
   tab.close()
@@ -139,11 +133,11 @@ test "the game and its map have the ghost at her tick, even after a pause or a r
 // The map's color where the example is at that tick. The map turns so that she's at the bottom.
 fn map_at_example(tab: BrowserTab, tick: Int, hers: Frame) -> Color {
   at = seen(example(:clover).frames[tick], :drum)
-  color_on(tab, ".map", at.turned(-hers.bee.place.angle))
+  map_of(tab).color_at(at.turned(-hers.bee.place.angle))
 }
 
 // There are no combs this near the wall.
-fn bare_map(tab: BrowserTab) -> Color { color_on(tab, ".map", Vector { y: -810.0 }) }
+fn bare_map(tab: BrowserTab) -> Color { map_of(tab).color_at(Vector { y: -810.0 }) }
 
 test "a ghost that has gone comes back with her, and the race goes on" {
   set_time_limit(5m)

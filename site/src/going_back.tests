@@ -2,9 +2,9 @@
 import test_tabs { css, wait }
 import ./helpers {
   copy_address, finish, has_kept, hop, jump_along, link_to, open_game, open_menu, play_from,
-  play_hop, rgb_at, text_of, ticks_recorded, wait_ticks,
+  play_hop, text_of, ticks_recorded, wait_ticks,
 }
-import ./paint/camera { Camera }
+import ./pixels { close_up }
 import ./rules/bee { Controls }
 import ./rules/run { Run }
 
@@ -154,14 +154,12 @@ test "P does nothing in the game, in a pause or on the first screen" {
   }
 }
 
-// The camera is on her from the first picture, at a unit to a pixel. A fast screen paints that one
-// before the next tick.
+// The camera is on her from the first picture. A fast screen paints that one before the next tick.
 test "a grain that she gives back is drawn again, until she takes it again" {
   set_time_limit(3m)
   played = hop(0)
-  camera = Camera.behind(played.frames[181].bee.place.vector())
+  bee = played.frames[181].bee.place.vector()
   grain = played.level.pollen[played.frames[182].pollen[0]].vector()
-  pixel = (grain - camera.middle()).turned(-camera.down)
 
   tab = open_game()
   jump_along(tab, played, 0, 192)
@@ -175,7 +173,7 @@ test "a grain that she gives back is drawn again, until she takes it again" {
   play_from(tab, 181)
   wait(14ms)
   expect text_of(tab, "#pollen") == "0 of 3"
-  expect rgb_at(tab, ".stage", 400.0 + pixel.x, 400.0 + pixel.y) == (0xff, 0xe6, 0xf7)
+  expect close_up(tab, bee).color_at(grain) == (0xff, 0xe6, 0xf7)
   wait(14ms)
   expect text_of(tab, "#pollen") == "1 of 3"
 }

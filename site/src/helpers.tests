@@ -34,11 +34,6 @@ pub fn open_phone(width: Int = 360, height: Int = 640) -> BrowserTab {
 
 pub fn text_of(tab: BrowserTab, selector: Str) -> Text { tab.texts(css(selector)).join("|") }
 
-pub fn rgb_at(tab: BrowserTab, selector: Str, x: F64, y: F64) -> (Int, Int, Int) {
-  color = tab.color_at(css(selector), x, y)
-  (color.r, color.g, color.b)
-}
-
 // The game's clock, in seconds.
 pub fn seconds_played(tab: BrowserTab) -> F64 {
   time = text_of(tab, "#time")

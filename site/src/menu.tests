@@ -1,5 +1,6 @@
 import test_tabs { BrowserTab, css, wait }
-import ./helpers { open_game, open_menu, rgb_at, seconds_played, text_of }
+import ./helpers { open_game, open_menu, seconds_played, text_of }
+import ./pixels { Color, whole_drum }
 import ./rules/examples { example }
 import ./rules/plane { Vector }
 
@@ -32,31 +33,33 @@ test "the preview shows the example from above, with the bee, the combs and the 
   wait(100ms)
   shown = example(:clover)
   now = shown.frames[120]
+  preview = whole_drum(tab, "canvas", shown.level)
 
   // This is the fur between two of her stripes.
   bee = now.bee.flight.at.vector()
   stripe_gap = Vector { x: if now.bee.faces_left { 7.0 } else { -7.0 }, y: -11.0 }
-  expect color_in_preview(tab, bee + stripe_gap.turned(bee.angle())) == (255, 210, 60)
+  expect preview.color_at(bee + stripe_gap.turned(bee.angle())) == (255, 210, 60)
 
   grain = shown.level.pollen[1].vector()
-  expect color_in_preview(tab, grain.turned(now.drum.angle)) == (0xff, 0xe6, 0xf7)
+  expect preview.color_at(grain.turned(now.drum.angle)) == (0xff, 0xe6, 0xf7)
 
   // The cells nearest the axle never empty. Only honey is this red.
   inner = shown.level.cells.filter(cell => cell.radius < 250).map(cell => cell.place().vector())
   expect not inner.is_empty()
-  expect inner.all(cell => color_in_preview(tab, cell.turned(now.drum.angle)).0 > 240)
+  expect inner.all(cell => preview.color_at(cell.turned(now.drum.angle)).0 > 240)
 
   flying = shown.drops.filter_map(drop => drop).filter(drop => {
     drop.tick <= 120 and shown.level.is_open(now.drum.place_of(drop.spot_at(120)))
   })
 
   expect not flying.is_empty()
-  expect flying.all(drop => color_in_preview(tab, drop.spot_at(120).vector()) == (0xff, 0xc6, 0x2e))
+  expect flying.all(drop => preview.color_at(drop.spot_at(120).vector()) == (0xff, 0xc6, 0x2e))
 }
 
 // The colors along a line across the preview, which the combs pass as they turn.
-fn colors_across_preview(tab: BrowserTab) -> List<(Int, Int, Int)> {
-  List.filled_by(40, i => color_in_preview(tab, Vector { x: 40.0 * F64(i - 20), y: 200.0 }))
+fn colors_across_preview(tab: BrowserTab) -> List<Color> {
+  preview = whole_drum(tab, "canvas", Harvest.clover.level())
+  List.filled_by(40, i => preview.color_at(Vector { x: 40.0 * F64(i - 20), y: 200.0 }))
 }
 
 test "with reduced motion the preview stands still, but the game runs" {
@@ -76,11 +79,6 @@ test "with reduced motion the preview stands still, but the game runs" {
   tab.click("Play Clover")
   wait(2s)
   expect text_of(tab, "#time") == "0:02.0"
-}
-
-fn color_in_preview(tab: BrowserTab, point: Vector) -> (Int, Int, Int) {
-  half = tab.bounding_box(css("canvas")).width / 2.0
-  rgb_at(tab, "canvas", half + half * point.x / 930.0, half + half * point.y / 930.0)
 }
 
 test "a drum that's left partway starts afresh" {

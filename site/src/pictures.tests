@@ -2,8 +2,9 @@
 // are worked out from the frames, and not by the Scene that the painters use.
 import math { tau }
 import random
-import test_tabs { BrowserTab, css, wait }
-import ./helpers { Move, flutter_into_comb, open_game, open_menu, perform, rehearse, rgb_at }
+import test_tabs { BrowserTab, wait }
+import ./helpers { Move, flutter_into_comb, open_game, open_menu, perform, rehearse }
+import ./pixels { Canvas, Color, whole_drum }
 import ./rules/bee { Controls, Heading }
 import ./rules/examples { example }
 import ./rules/harvests { Harvest }
@@ -15,8 +16,6 @@ import ./rules/run { Run }
 import ./rules/scene { Viewpoint }
 
 with test_tabs
-
-type Color = (Int, Int, Int)
 
 const white: Color = (0xff, 0xff, 0xff)
 const fur: Color = (0xff, 0xd2, 0x3c)
@@ -41,7 +40,7 @@ fn is_like(a: Color, b: Color) -> Bool {
 const bee_reach = 90.0
 
 // One of the two pictures, stopped at a tick. Its points are in the drum's units.
-data Picture { tab: BrowserTab, played: read Run, tick: Int, viewpoint: Viewpoint, half: F64 }
+data Picture { canvas: Canvas, played: read Run, tick: Int, viewpoint: Viewpoint }
 
 // This drum reverses every five seconds, so its example has leaps and drops in both directions.
 fn open_orange_example() -> BrowserTab {
@@ -58,14 +57,13 @@ fn pictures_at(tab: BrowserTab, played: Run, tick: Int) -> List<Picture> {
   tab.resize(1800, 1100)
   wait(200ms)
   expect tab.value("Moment") == "{tick}"
-  half = tab.bounding_box(css(".from-room canvas")).width / 2.0
-  Viewpoint.all.map(viewpoint => Picture { tab, played, tick, viewpoint, half })
+  Viewpoint.all.map(viewpoint => {
+    canvas = whole_drum(tab, ".from-{viewpoint.name} canvas", played.level)
+    Picture { canvas, played, tick, viewpoint }
+  })
 }
 
-fn Picture.color_at(self, point: Vector) -> Color {
-  pixel = Vector { x: @half, y: @half } + point * (@half / (@played.level.wall + 70.0))
-  rgb_at(@tab, ".from-{@viewpoint.name} canvas", pixel.x, pixel.y)
-}
+fn Picture.color_at(self, point: Vector) -> Color { @canvas.color_at(point) }
 
 // Where the picture should have something that was at a point in the room at some tick.
 fn Picture.from_room(self, point: Vector, tick: Int) -> Vector {

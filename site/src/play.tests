@@ -1,8 +1,10 @@
 import test_tabs { BrowserTab, css, wait }
 import ./helpers {
-  has_kept, hop, jump_along, open_game, open_menu, rgb_at, seconds_played, text_of, wait_ticks,
+  has_kept, hop, jump_along, open_game, open_menu, seconds_played, text_of, wait_ticks,
 }
+import ./pixels { Canvas, close_up, rgb_at, whole_drum }
 import ./rules/harvests { Harvest }
+import ./rules/plane { Vector }
 import ./rules/route
 
 with test_tabs
@@ -174,7 +176,7 @@ test "at the axle, V opens the win's replay at once, and neither V nor Escape le
   }
 }
 
-// After five seconds at the start, the camera has settled 692 from the axle, at a unit to a pixel.
+// After five seconds at the start, the camera has settled on her.
 fn settled_game() -> BrowserTab {
   tab = open_game()
   wait(4900ms)
@@ -183,8 +185,8 @@ fn settled_game() -> BrowserTab {
   tab
 }
 
-fn color_on_drum(tab: BrowserTab, radius: F64, angle: F64) -> (Int, Int, Int) {
-  rgb_at(tab, ".stage", 400.0 + radius * angle.sin(), 400.0 + radius * angle.cos() - 692.0)
+fn stage_at_start(tab: BrowserTab, harvest: Harvest) -> Canvas {
+  close_up(tab, harvest.level().start().vector())
 }
 
 // The spin is 1.033 by then.
@@ -193,7 +195,8 @@ test "a cell is drawn empty just if the weight on it has passed its grip, and is
   tab = settled_game()
   cells = Harvest.clover.level().cells
   overhead = cells.filter(cell => cell.angle.abs() < 0.15 and 600 < cell.radius < 700)
-  drawn_empty = overhead.map(cell => color_on_drum(tab, F64(cell.radius), cell.angle).0 < 128)
+  stage = stage_at_start(tab, :clover)
+  drawn_empty = overhead.map(cell => stage.color_at(cell.place().vector()).0 < 128)
   expect drawn_empty == overhead.map(cell => 1.033 * 1.033 * F64(cell.radius) >= F64(cell.grip))
   expect drawn_empty.has(true) and drawn_empty.has(false)
 
@@ -202,8 +205,7 @@ test "a cell is drawn empty just if the weight on it has passed its grip, and is
   expect text_of(tab, "#summary").ends_with("· {emptied} of {cells.size} cells emptied")
 }
 
-// This drum spins clockwise from tick 480. The picture is a tick behind the run, and its camera has
-// settled 992 from the axle.
+// This drum spins clockwise from tick 480. The picture is a tick behind the run.
 test "in a clockwise stroke, the game and its map still show the bee and the honey where they are" {
   set_time_limit(3m)
   tab = open_menu()
@@ -214,8 +216,8 @@ test "in a clockwise stroke, the game and its map still show the bee and the hon
   wait(100ms)
   expect text_of(tab, ".spin strong") == "Spinning left"
   expect rgb_at(tab, ".stage", 394.0, 547.0) == (255, 210, 60)
-  half = tab.bounding_box(css(".map")).width / 2.0
-  expect rgb_at(tab, ".map", half, half + half * 1142.0 / 1230.0) == (255, 210, 60)
+  map = whole_drum(tab, ".map", Harvest.buckwheat.level())
+  expect map.color_at(Vector { y: 1142.0 }) == (255, 210, 60)
 
   // Until its one hop, this route stands still as she has.
   played = route.follow(Harvest.buckwheat.level(), [route.Hop { heading: :still, ticks: 551 }])
@@ -228,9 +230,8 @@ test "in a clockwise stroke, the game and its map still show the bee and the hon
   })
 
   expect not in_view.is_empty()
-  for drop in in_view {
-    expect rgb_at(tab, ".stage", 400.0 + drop.x, 400.0 + drop.y - 992.0) == (0xff, 0x8a, 0x3d)
-  }
+  stage = stage_at_start(tab, :buckwheat)
+  for drop in in_view { expect stage.color_at(drop) == (0xff, 0x8a, 0x3d) }
 }
 
 // She'd leave with 870 along the wall and 600 inward, and after 43 ticks be down on the comb that's
@@ -238,7 +239,8 @@ test "in a clockwise stroke, the game and its map still show the bee and the hon
 test "a green ring marks where a jump would land, and she lands there" {
   set_time_limit(3m)
   tab = settled_game()
-  expect color_on_drum(tab, 742.0 - 15.0, 0.245) == (0x7d, 0xff, 0xb0)
+  top_of_ring = Vector { y: 742.0 - 15.0 }.turned(0.245)
+  expect stage_at_start(tab, :clover).color_at(top_of_ring) == (0x7d, 0xff, 0xb0)
   tab.press("space")
   wait(1s)
 
@@ -249,9 +251,9 @@ test "a green ring marks where a jump would land, and she lands there" {
 test "a grain of pollen is on the map until she gathers it, and is then counted" {
   set_time_limit(3m)
   tab = settled_game()
-  half = tab.bounding_box(css(".map")).width / 2.0
-  (x, y) = (half + half * 268.0 / 930.0, half + half * 647.0 / 930.0)
-  expect rgb_at(tab, ".map", x, y) == (0xff, 0x8a, 0xd8) and text_of(tab, "#pollen") == "0 of 3"
+  map = whole_drum(tab, ".map", Harvest.clover.level())
+  expect map.color_at(Vector { x: 268.0, y: 647.0 }) == (0xff, 0x8a, 0xd8)
+  expect text_of(tab, "#pollen") == "0 of 3"
   tab.press("space")
   wait(1s)
   tab.key_down("right")

@@ -1,8 +1,9 @@
 // Follows one eventful run from the keys, through the browser's storage and a link, to the replay.
 import test_tabs { BrowserTab, css, wait }
 import ./helpers {
-  Move, copy_address, has_kept, make_moves, open_elsewhere, open_menu, rehearse, rgb_at, text_of,
+  Move, copy_address, has_kept, make_moves, open_elsewhere, open_menu, rehearse, text_of,
 }
+import ./pixels { Color, rgb_at }
 import ./rules/bee { grooming_ticks }
 import ./rules/harvests { Harvest }
 import ./rules/link
@@ -36,8 +37,8 @@ test "in this run she flutters, steers while fluttering, bumps a comb and is gum
 }
 
 // The replay's words, and a grid of the colors in each picture, at a few ticks.
-fn read_back(tab: BrowserTab) -> (List<Text>, List<(Int, Int, Int)>) {
-  var words = List<Text>(), colors = List<(Int, Int, Int)>()
+fn read_back(tab: BrowserTab) -> (List<Text>, List<Color>) {
+  var words = List<Text>(), colors = List<Color>()
   for tick in [130, 300, 478] {
     tab.type("Moment", "{tick}")
     wait(100ms)

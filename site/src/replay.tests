@@ -1,7 +1,6 @@
 import test_tabs { BrowserTab, css, wait }
-import ./helpers {
-  hop, keep, link_to, open_game, open_menu, rgb_at, seconds_played, text_of, win_clover,
-}
+import ./helpers { hop, keep, link_to, open_game, open_menu, seconds_played, text_of, win_clover }
+import ./pixels { Canvas, whole_drum }
 import ./rules/bee { Controls }
 import ./rules/plane { Vector }
 
@@ -19,15 +18,12 @@ fn replay_one_jump() -> BrowserTab {
   tab
 }
 
-// The color of a point, which is given in the drum's units, in one of the two pictures.
-fn color_in(tab: BrowserTab, viewpoint: Str, x: F64, y: F64) -> (Int, Int, Int) {
-  canvas = ".from-{viewpoint} canvas"
-  half = tab.bounding_box(css(canvas)).width / 2.0
-  rgb_at(tab, canvas, half + half * x / 930.0, half + half * y / 930.0)
+fn picture_from(tab: BrowserTab, viewpoint: Str) -> Canvas {
+  whole_drum(tab, ".from-{viewpoint} canvas", Harvest.clover.level())
 }
 
 fn is_on_trail(tab: BrowserTab, viewpoint: Str, x: F64, y: F64) -> Bool {
-  color_in(tab, viewpoint, x, y) == (0x5e, 0xe7, 0xff)
+  picture_from(tab, viewpoint).color_at(Vector { x, y }) == (0x5e, 0xe7, 0xff)
 }
 
 // By tick 121 the drum has turned 1.632 and its spin is 1.025. She leaves from 842 out, with 863
@@ -67,11 +63,11 @@ test "both pictures show the same pollen and honey, and differ by the drum's tur
   expect clear_of_combs.size >= 3
 
   for (viewpoint, turn) in [("room", 0.0), ("drum", -0.932)] {
+    picture = picture_from(tab, viewpoint)
     grain = Vector { y: 700.0 }.turned(0.393 + 0.932 + turn)
-    expect color_in(tab, viewpoint, grain.x, grain.y) == (0xff, 0xe6, 0xf7)
+    expect picture.color_at(grain) == (0xff, 0xe6, 0xf7)
     for drop in clear_of_combs {
-      seen = drop.turned(turn)
-      expect color_in(tab, viewpoint, seen.x, seen.y) == (0xff, 0xc6, 0x2e)
+      expect picture.color_at(drop.turned(turn)) == (0xff, 0xc6, 0x2e)
     }
   }
 }
