@@ -1,5 +1,5 @@
 // What the page tests share.
-import test_tabs { BrowserTab, css, open_blank_tab, open_tab, wait }
+import test_tabs { BrowserTab, css, open_blank_tab, wait }
 import ./rules/bee { Controls, Heading }
 import ./rules/harvests { Harvest }
 import ./rules/level { Level }
@@ -7,15 +7,18 @@ import ./rules/link
 import ./rules/pad { Pad }
 import ./rules/run { Run }
 import ./rules/tape
+import ./speaker { Speaker, Tone }
 
 // A small window is quicker to paint, and ten frames a second is the slowest rate at which the game
 // still keeps time.
-pub fn open_menu() -> BrowserTab {
-  tab = open_tab("/")
-  tab.resize(400, 400)
+fn open_in(tab: BrowserTab, address: Str, width: Int = 400, height: Int = 400) -> BrowserTab {
+  tab.resize(width, height)
   tab.set_frame_rate(10)
+  tab.visit(address)
   tab
 }
+
+pub fn open_menu() -> BrowserTab { open_in(open_blank_tab(), "/") }
 
 pub fn open_game() -> BrowserTab {
   tab = open_menu()
@@ -26,10 +29,19 @@ pub fn open_game() -> BrowserTab {
 pub fn open_phone(width: Int = 360, height: Int = 640) -> BrowserTab {
   tab = open_blank_tab()
   tab.add_touch_screen()
-  tab.resize(width, height)
-  tab.set_frame_rate(10)
-  tab.visit("/")
-  tab
+  open_in(tab, "/", width: width, height: height)
+}
+
+// Opens an address in a browser that has nothing saved.
+pub fn open_elsewhere(address: Str) -> BrowserTab {
+  open_in(open_blank_tab(browser: "friend"), address)
+}
+
+// A speaker that plays nothing, so that a test can read what it was asked for.
+pub data Ear {}
+
+pub Ear is Speaker {
+  fn play(self, _tone: Tone) {}
 }
 
 pub fn text_of(tab: BrowserTab, selector: Str) -> Text { tab.texts(css(selector)).join("|") }
@@ -153,6 +165,16 @@ pub fn play_from(tab: BrowserTab, tick: Int) {
 // The last tick of the replay that's showing.
 pub fn ticks_recorded(tab: BrowserTab) -> Text? { tab.attribute("Moment", "max") }
 
+// The text of saved scores that have Clover's alone.
+pub fn saved_clover(
+  ticks: Int,
+  has_all_pollen: Bool = false,
+  has_no_flutter: Bool = false,
+) -> Text {
+  honors = `"has_all_pollen":` + "{has_all_pollen}" + `,"has_no_flutter":` + "{has_no_flutter}"
+  `{"best":{"clover":{"ticks":` + "{ticks}," + honors + `}}}`
+}
+
 // Stores a run as the browser would have kept it.
 pub fn keep(tab: BrowserTab, harvest: Harvest, played: Run) {
   tab.store(:local, "run/{harvest.name}", tape.write(played.controls))
@@ -163,14 +185,6 @@ pub fn has_kept(tab: BrowserTab, harvest: Harvest, played: Run) -> Bool {
 }
 
 pub fn link_to(harvest: Harvest, won: Run) -> Text { "/#{link.write(harvest, won)}" }
-
-// Opens an address in a browser that has nothing saved.
-pub fn open_elsewhere(address: Str) -> BrowserTab {
-  tab = open_tab(address, browser: "friend")
-  tab.resize(400, 400)
-  tab.set_frame_rate(10)
-  tab
-}
 
 // The address on this site that "Copy link" copies.
 pub fn copy_address(tab: BrowserTab) -> Text {

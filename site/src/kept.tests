@@ -1,5 +1,5 @@
 import test_tabs { BrowserTab, css, wait }
-import ./helpers { has_kept, hop, keep, open_game, open_menu, play_hop, text_of }
+import ./helpers { has_kept, hop, keep, open_game, open_menu, play_hop, saved_clover, text_of }
 import ./rules/examples { example }
 
 with test_tabs
@@ -29,7 +29,7 @@ test "a win is kept for its own drum, and can be watched after a reload" {
 test "a drum that has a time but no run keeps its next win, even a slower one" {
   set_time_limit(3m)
   tab = open_menu()
-  saved = `{"best":{"clover":{"ticks":300,"has_all_pollen":true,"has_no_flutter":true}}}`
+  saved = saved_clover(300, has_all_pollen: true, has_no_flutter: true)
   tab.store(:local, "scores", saved)
   expect not tab.is_visible("Watch your best")
   tab.click("Play Clover")

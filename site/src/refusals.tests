@@ -1,16 +1,11 @@
 // What the page says and does when the browser won't store something.
 import test_tabs { BrowserTab, css, wait }
 import ./helpers {
-  has_kept, hop, keep, open_game, open_menu, open_phone, play_from, play_hop, text_of,
+  Ear, has_kept, hop, keep, open_game, open_menu, open_phone, play_from, play_hop, saved_clover,
+  text_of,
 }
 import ./rules/tape
-import ./speaker { Speaker, Tone }
-
-type Ear {}
-
-Ear is Speaker {
-  fn play(self, _tone: Tone) {}
-}
+import ./speaker { Speaker }
 
 with test_tabs, Speaker = Ear {}
 
@@ -18,14 +13,6 @@ fn warning(tab: BrowserTab) -> Text { text_of(tab, "[role=alert]") }
 
 fn unsaved(what: Str) -> Text {
   "This browser wouldn't keep this {what}, so it wasn't saved."
-}
-
-fn saved_clover(ticks: Int, has_no_flutter: Bool) -> Text {
-  `{"best":{"clover":{"ticks":`
-    + "{ticks}"
-    + `,"has_all_pollen":false,"has_no_flutter":`
-    + "{has_no_flutter}"
-    + `}}}`
 }
 
 test "on a phone that's full, only the replay says so, and every control still works" {
@@ -63,13 +50,13 @@ test "a win that's too slow to keep says that it wasn't saved just if its honor 
   set_time_limit(3m)
   had_honor = each(false, true)
   tab = open_game()
-  tab.store(:local, "scores", saved_clover(387, had_honor))
+  tab.store(:local, "scores", saved_clover(387, has_no_flutter: had_honor))
   keep(tab, :clover, hop(54))
   tab.set_storage_full(true)
   play_hop(tab, 60)
   expect text_of(tab, "h1, .honor") == "She reached the axle in 0:06.5|No fluttering"
   expect warning(tab) == if had_honor { "" } else { unsaved("score") }
-  expect tab.stored(:local, "scores") == saved_clover(387, had_honor)
+  expect tab.stored(:local, "scores") == saved_clover(387, has_no_flutter: had_honor)
   expect has_kept(tab, :clover, hop(54))
 }
 
@@ -86,10 +73,10 @@ test "whatever was stored, a replay warns of just what was new in its win and wa
   play_hop(tab, 54)
   times: List<(Text?, Bool)> = [
     (none, true),
-    (saved_clover(387, true), false),
-    (saved_clover(388, true), true),
-    (saved_clover(300, true), false),
-    (saved_clover(300, false), true),
+    (saved_clover(387, has_no_flutter: true), false),
+    (saved_clover(388, has_no_flutter: true), true),
+    (saved_clover(300, has_no_flutter: true), false),
+    (saved_clover(300, has_no_flutter: false), true),
   ]
 
   runs: List<(Int?, Bool)> = [(none, true), (54, false), (60, true)]
@@ -159,9 +146,10 @@ test "a refused win is stored with the next, but never at the cost of what anoth
   if each(true, false) {
     tab.click("Start over")
     play_hop(tab, 60)
-    expect warning(tab) == "" and tab.stored(:local, "scores") == saved_clover(387, true)
+    expect warning(tab) == ""
+      and tab.stored(:local, "scores") == saved_clover(387, has_no_flutter: true)
   } else {
-    theirs = saved_clover(900, true).replace("clover", "orange")
+    theirs = saved_clover(900, has_no_flutter: true).replace("clover", "orange")
     tab.store(:local, "scores", theirs, is_heard: each(true, false))
     win_again(tab)
     expect warning(tab) == unsaved("score") and tab.stored(:local, "scores") == theirs

@@ -1,13 +1,9 @@
 import test_tabs { BrowserTab, css, wait }
-import ./helpers { open_game, open_menu, play_hop, text_of, win_clover }
+import ./helpers { open_game, open_menu, play_hop, saved_clover, text_of, win_clover }
 
 with test_tabs
 
 const clover_row = ".drum:nth-child(1) small"
-
-fn saved_clover(ticks: Int) -> Text {
-  `{"best":{"clover":{"ticks":` + "{ticks}" + `,"has_all_pollen":true,"has_no_flutter":false}}}`
-}
 
 test "a win is shown with its honors, and is still there after a reload" {
   set_time_limit(3m)
@@ -24,7 +20,7 @@ test "the quicker of the old time and the new one is kept, with the honors of bo
   set_time_limit(3m)
   (old_ticks, best) = each((300, "0:05.0"), (600, "0:05.4"))
   tab = open_menu()
-  tab.store(:local, "scores", saved_clover(old_ticks))
+  tab.store(:local, "scores", saved_clover(old_ticks, has_all_pollen: true))
   tab.click("Play Clover")
   win_clover(tab)
   expect text_of(tab, ".best") == "Your best is {best}"
@@ -45,7 +41,7 @@ test "neither an example nor an unfinished run earns anything" {
 
 test "scores that can't be read are ignored" {
   tab = open_menu()
-  tab.store(:local, "scores", each("nonsense", saved_clover(-5)))
+  tab.store(:local, "scores", each("nonsense", saved_clover(-5, has_all_pollen: true)))
   tab.reload()
   expect text_of(tab, clover_row) == "Not yet escaped"
 }

@@ -1,11 +1,5 @@
 import test_tabs { wait }
-import ./helpers { flutter_into_comb, open_game, open_menu, perform }
-
-type Ear {}
-
-Ear is Speaker {
-  fn play(self, _tone: Tone) {}
-}
+import ./helpers { Ear, flutter_into_comb, open_game, open_menu, perform }
 
 with test_tabs, Speaker = Ear {}
 

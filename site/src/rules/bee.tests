@@ -1,7 +1,5 @@
 import ./comb { Comb }
-import ./crank { Crank }
-
-const steady = Crank { first_spin: 1000, top_spin: 1000, stroke_seconds: 60 }
+import ./samples { steady }
 
 // In these drums the bee stands 1,000 units from the axle.
 fn drum_with(combs: [Comb]) -> Level { Level { wall: 1018.0, crank: steady, combs } }

@@ -2,10 +2,10 @@ import ./bee { Controls }
 import ./crank { Crank }
 import ./harvests { Harvest }
 import ./level { Level }
+import ./samples { steady }
 
 // She jumps at tick 60. She jumps again at 200, and flutters from 211 to 220.
 fn two_jumps(ticks: Int) -> Run {
-  steady = Crank { first_spin: 1000, top_spin: 1000, stroke_seconds: 60 }
   var played = Run(Level { wall: 1018.0, crank: steady })
   for tick in 1..=ticks {
     played.advance(Controls { jumps: tick == 60 or tick == 200, flutters: 211 <= tick <= 220 })

@@ -1,14 +1,13 @@
 import ./bee { Motion }
-import ./crank { Crank }
 import ./harvests { Harvest }
 import ./leaps
 import ./run { Run }
+import ./samples { steady }
 
 // In this drum a standing jump lands 53 ticks after it leaves.
 data Player { run: Run, pad: Pad = Pad() }
 
 fn Player.new() -> Player {
-  steady = Crank { first_spin: 1000, top_spin: 1000, stroke_seconds: 60 }
   var player = Player { run: Run(Level { wall: 1018.0, crank: steady }) }
   player.wait(60)
   player

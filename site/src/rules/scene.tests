@@ -1,14 +1,13 @@
 import ./bee { Controls }
-import ./crank { Crank }
 import ./examples { example }
 import ./harvests { Harvest }
 import ./honey { Cell }
 import ./level { Level }
 import ./plane { turn_between }
+import ./samples { steady }
 
 // The bee stands still for three seconds. The one cell empties at tick 50, at full spin.
 fn quiet_run() -> Run {
-  steady = Crank { first_spin: 1000, top_spin: 1000, stroke_seconds: 60 }
   cell = Cell { radius: 600, angle: 2.0, grip: 600 }
   var quiet = Run(Level { wall: 1000.0, crank: steady, cells: [cell] })
   for _ in 0..180 { quiet.advance(Controls {}) }
