@@ -9,6 +9,9 @@ import ./rules/run { Run }
 import ./rules/tape
 import ./speaker { Speaker, Tone }
 
+// What a replay says of a practice run.
+pub const practice_remark = "Practice: it began as another bee's run, so it isn't saved."
+
 // A small window is quicker to paint, and ten frames a second is the slowest rate at which the game
 // still keeps time.
 fn open_in(tab: BrowserTab, address: Str, width: Int = 400, height: Int = 400) -> BrowserTab {

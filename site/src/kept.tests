@@ -1,5 +1,5 @@
-import test_tabs { BrowserTab, css, wait }
-import ./helpers { has_kept, hop, keep, open_game, open_menu, play_hop, saved_clover, text_of }
+import test_tabs { BrowserTab, wait }
+import ./helpers { has_kept, hop, keep, open_menu, play_hop, saved_clover, text_of }
 import ./rules/examples { example }
 
 with test_tabs
@@ -70,22 +70,6 @@ test "a run that another tab keeps is offered, and is never replaced by a slower
   play_hop(tab, 60)
   tab.click("All drums")
   expect has_kept(tab, :clover, hop(54)) and watch_first_jump(tab) == 55
-}
-
-test "if the browser won't keep a run, the replay says so, and the old one stays" {
-  set_time_limit(3m)
-  tab = open_game()
-  keep(tab, :clover, hop(60))
-  tab.set_storage_full(true)
-  play_hop(tab, 54)
-  expect text_of(tab, "hgroup [role=alert]")
-    == "This browser wouldn't keep this win, so it wasn't saved."
-  expect has_kept(tab, :clover, hop(60))
-
-  tab.set_storage_full(false)
-  tab.click("Start over")
-  play_hop(tab, 54)
-  expect tab.count(css("hgroup [role=alert]")) == 0 and has_kept(tab, :clover, hop(54))
 }
 
 test "watching an example, or leaving a run unfinished, keeps nothing" {

@@ -1,8 +1,8 @@
 // What the page says and does when the browser won't store something.
 import test_tabs { BrowserTab, css, wait }
 import ./helpers {
-  Ear, has_kept, hop, keep, open_game, open_menu, open_phone, play_from, play_hop, saved_clover,
-  text_of,
+  Ear, finish, has_kept, hop, keep, link_to, open_game, open_menu, open_phone, play_from, play_hop,
+  practice_remark, saved_clover, text_of,
 }
 import ./rules/tape
 import ./speaker { Speaker }
@@ -13,6 +13,21 @@ fn warning(tab: BrowserTab) -> Text { text_of(tab, "[role=alert]") }
 
 fn unsaved(what: Str) -> Text {
   "This browser wouldn't keep this {what}, so it wasn't saved."
+}
+
+test "if the browser won't keep a run, the replay says so, and the old one stays" {
+  set_time_limit(3m)
+  tab = open_game()
+  keep(tab, :clover, hop(60))
+  tab.set_storage_full(true)
+  play_hop(tab, 54)
+  expect text_of(tab, "hgroup [role=alert]") == unsaved("win")
+  expect has_kept(tab, :clover, hop(60))
+
+  tab.set_storage_full(false)
+  tab.click("Start over")
+  play_hop(tab, 54)
+  expect tab.count(css("hgroup [role=alert]")) == 0 and has_kept(tab, :clover, hop(54))
 }
 
 test "on a phone that's full, only the replay says so, and every control still works" {
@@ -156,6 +171,24 @@ test "a refused win is stored with the next, but never at the cost of what anoth
   }
 }
 
+test "a practice leaves what's saved alone, and doesn't repeat an earlier win's warning" {
+  set_time_limit(3m)
+  tab = open_game()
+  play_hop(tab, 60)
+  tab.set_storage_full(true)
+  play_from(tab, 54)
+  finish(tab, hop(54), 54)
+  expect warning(tab) == unsaved("win")
+
+  tab.set_storage_full(false)
+  scores = tab.stored(:local, "scores")
+  tab.visit(link_to(:clover, hop(55)))
+  play_from(tab, 387)
+  wait(2s)
+  expect tab.is_visible(practice_remark) and warning(tab) == ""
+  expect has_kept(tab, :clover, hop(60)) and tab.stored(:local, "scores") == scores
+}
+
 test "a refused win's warning is on no later screen, though its time shows until a reload" {
   set_time_limit(3m)
   tab = open_menu()
@@ -178,7 +211,7 @@ test "a refused win's warning is on no later screen, though its time shows until
   play_from(tab, 499)
   wait(2s)
   expect text_of(tab, "#verdict, .honor, .best") == "Level with the example|Your best is 0:06.4"
-  expect text_of(tab, "#practice").starts_with("Practice") and warning(tab) == ""
+  expect tab.is_visible(practice_remark) and warning(tab) == ""
   tab.reload()
   expect text_of(tab, "#score-clover") == "Not yet escaped"
 }

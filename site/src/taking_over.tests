@@ -1,15 +1,12 @@
 // Playing on from a moment of the example, her best or a friend's run.
 import test_tabs { BrowserTab, css, wait }
 import ./helpers {
-  copy_address, finish, has_kept, hop, keep, link_to, open_elsewhere, open_game, open_menu,
-  play_from, play_hop, text_of, ticks_recorded, wait_ticks,
+  copy_address, finish, has_kept, hop, keep, link_to, open_elsewhere, open_menu, play_from,
+  play_hop, practice_remark, text_of, ticks_recorded, wait_ticks,
 }
 import ./rules/examples { example }
 
 with test_tabs
-
-const practice = "Practice: it began as another bee's run, so it isn't saved."
-const warning = "This browser wouldn't keep this win, so it wasn't saved."
 
 fn watch_friend() -> BrowserTab { open_elsewhere(link_to(:clover, hop(54))) }
 
@@ -22,7 +19,7 @@ test "the example becomes her rival, until she starts over as Race against says"
   expect text_of(tab, "#time, #pollen, .racing") == "0:05.0|2 of 3|Racing the example 0:08.3"
   wait(1s)
   tab.press("v")
-  expect text_of(tab, "h1, #practice") == "Her run so far|{practice}"
+  expect text_of(tab, "h1, #practice") == "Her run so far|{practice_remark}"
   expect ticks_recorded(tab) == "360" and tab.count(css(".marks span")) == 4
 
   // Her last leap ends at tick 307, and the example's next begins at 326.
@@ -34,7 +31,7 @@ test "the example becomes her rival, until she starts over as Race against says"
   tab.click("Start over")
   expect text_of(tab, "#time, #pollen, .racing") == "0:00.0|0 of 3"
   tab.press("v")
-  expect not tab.is_visible(practice)
+  expect not tab.is_visible(practice_remark)
 }
 
 test "finishing the example's run or a friend's earns nothing, even after going back in it" {
@@ -47,7 +44,7 @@ test "finishing the example's run or a friend's earns nothing, even after going 
     play_from(tab, won.ticks() - back)
     wait(2s)
     expect text_of(tab, "#verdict, .honor, .best, #practice")
-      == "Level with {if is_friend { "your friend" } else { "the example" }}|{practice}"
+      == "Level with {if is_friend { "your friend" } else { "the example" }}|{practice_remark}"
     expect tab.stored_keys(:local).is_empty()
   }
 
@@ -79,7 +76,7 @@ test "a friend stays her rival when she starts over, and that run is her own" {
   tab.press("r")
   expect text_of(tab, "#time, .racing") == "0:00.0|Racing your friend 0:06.4"
   play_hop(tab, 60)
-  expect has_kept(tab, :clover, hop(60)) and not tab.is_visible(practice)
+  expect has_kept(tab, :clover, hop(60)) and not tab.is_visible(practice_remark)
 }
 
 test "her best becomes her rival, and a win from it is her own, even just after a practice" {
@@ -102,24 +99,6 @@ test "her best becomes her rival, and a win from it is her own, even just after 
   expect has_kept(tab, :clover, hop(54))
   tab.click("Start over")
   expect text_of(tab, ".racing") == "Racing the example 0:08.3"
-}
-
-test "a practice leaves what's saved alone, and doesn't repeat an earlier win's warning" {
-  set_time_limit(3m)
-  tab = open_game()
-  play_hop(tab, 60)
-  tab.set_storage_full(true)
-  play_from(tab, 54)
-  finish(tab, hop(54), 54)
-  expect tab.is_visible(warning)
-
-  tab.set_storage_full(false)
-  scores = tab.stored(:local, "scores")
-  tab.visit(link_to(:clover, hop(55)))
-  play_from(tab, 387)
-  wait(2s)
-  expect tab.is_visible(practice) and not tab.is_visible(warning)
-  expect has_kept(tab, :clover, hop(60)) and tab.stored(:local, "scores") == scores
 }
 
 test "in each of these replays, there's no playing on from the axle" {
