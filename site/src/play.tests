@@ -219,8 +219,8 @@ test "in a clockwise stroke, the game and its map still show the bee and the hon
   map = whole_drum(tab, ".map", Harvest.buckwheat.level())
   expect map.color_at(Vector { y: 1142.0 }) == (255, 210, 60)
 
-  // Until its one hop, this route stands still as she has.
-  played = route.follow(Harvest.buckwheat.level(), [route.Hop { heading: :still, ticks: 551 }])
+  // Until its one jump, this route stands still as she has.
+  played = route.follow(Harvest.buckwheat.level(), [route.Jump { heading: :still, ticks: 551 }])
   drops = played.drops.filter_map(drop => drop.map(it => it.spot_at(551).vector()))
   in_view = drops.map(drop => drop.turned(-played.frames[551].drum.angle)).filter(drop => {
     drop.x.abs() < 390.0

@@ -1,14 +1,14 @@
 // A run through each drum that gathers all of its pollen, as found by scout.tests.
 import ./bee { Heading }
 import ./harvests { Harvest }
-import ./route { Hop, follow }
+import ./route { Jump, follow }
 import ./run { Run }
 
 pub fn example(harvest: Harvest) -> Run {
-  follow(harvest.level(), hops(harvest).map(((heading, ticks)) => Hop { heading, ticks }))
+  follow(harvest.level(), jumps(harvest).map(((heading, ticks)) => Jump { heading, ticks }))
 }
 
-fn hops(harvest: Harvest) -> List<(Heading, Int)> {
+fn jumps(harvest: Harvest) -> List<(Heading, Int)> {
   match harvest {
     :clover => [
       (:still, 54), (:right, 24), (:left, 12), (:right, 30), (:right, 18), (:left, 24),

@@ -5,8 +5,8 @@ import ./scout { find_route }
 
 test "every drum can be finished with all of its pollen, and without a flutter" {
   level = each(Harvest.all).level()
-  hops = find_route(level, wants_pollen: true) else panic("the scout found no route")
-  run = route.follow(level, hops)
+  jumps = find_route(level, wants_pollen: true) else panic("the scout found no route")
+  run = route.follow(level, jumps)
   expect run.is_won() and not run.has_fluttered()
   expect run.now().pollen.size == pollen_count and level.pollen.size == pollen_count
 }
@@ -23,7 +23,7 @@ test "every drum has room for the bee at the start and at each grain, and for it
 
 test "no drum can be won by jumping at once, before it has started to turn" {
   level = each(Harvest.all).level()
-  expect not route.follow(level, [route.Hop { heading: :still, ticks: each(0..20) }]).is_won()
+  expect not route.follow(level, [route.Jump { heading: :still, ticks: each(0..20) }]).is_won()
 }
 
 test "in every drum, some cells empty in the first stroke, some later, and some never" {

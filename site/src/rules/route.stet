@@ -4,13 +4,13 @@ import ./level { Level }
 import ./run { Run }
 
 // She runs or waits for some ticks, jumps, and then coasts until she lands.
-pub data Hop { heading: Heading, ticks: Int }
+pub data Jump { heading: Heading, ticks: Int }
 
-pub fn follow(level: Level, route: [Hop]) -> Run {
+pub fn follow(level: Level, route: [Jump]) -> Run {
   var run = Run(level)
-  for hop in route {
-    for _ in 0..hop.ticks { run.advance(Controls { heading: hop.heading }) }
-    run.advance(Controls { heading: hop.heading, jumps: true })
+  for jump in route {
+    for _ in 0..jump.ticks { run.advance(Controls { heading: jump.heading }) }
+    run.advance(Controls { heading: jump.heading, jumps: true })
     while not run.now().bee.is_standing() and not run.is_over() { run.advance(Controls {}) }
   }
 

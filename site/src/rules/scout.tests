@@ -4,22 +4,22 @@
 import ./bee { Controls, Heading }
 import ./frame { Frame }
 import ./level { Level }
-import ./route { Hop }
+import ./route { Jump }
 
-data Lead { frame: Frame, route: List<Hop>, bumps: Int = 0 }
+data Lead { frame: Frame, route: List<Jump>, bumps: Int = 0 }
 
-// The search keeps this many of its best leads after each hop.
+// The search keeps this many of its best leads after each jump.
 const breadth = 40
 
 // Finds a route that starts after a wait. It never jumps while the drum is slow, since a player
 // shouldn't need that trick.
-pub fn find_route(level: Level, wait: Int = 0, wants_pollen: Bool = false) -> List<Hop>? {
+pub fn find_route(level: Level, wait: Int = 0, wants_pollen: Bool = false) -> List<Jump>? {
   var start = Frame.first(level)
   for _ in 0..wait { start = start.next(level, Controls {}) }
   var leads: List<Lead> = [Lead { frame: start, route: [] }]
   var seen = Set<(Int, Int, Int, List<Int>)>()
   for _ in 0..30 {
-    var found = leads.flat_map(lead => hops_from(level, lead))
+    var found = leads.flat_map(lead => jumps_from(level, lead))
     found.sort_by(lead => cost(level, lead, wants_pollen).ordered_bits())
     leads.clear()
     for lead in found {
@@ -34,8 +34,8 @@ pub fn find_route(level: Level, wait: Int = 0, wants_pollen: Bool = false) -> Li
   none
 }
 
-// Every hop that starts with up to two and a half seconds of running or waiting.
-fn hops_from(level: Level, lead: Lead) -> List<Lead> {
+// Every jump that starts with up to two and a half seconds of running or waiting.
+fn jumps_from(level: Level, lead: Lead) -> List<Lead> {
   var found = List<Lead>()
   for heading in Heading.all {
     var frame = copy lead.frame
@@ -47,7 +47,7 @@ fn hops_from(level: Level, lead: Lead) -> List<Lead> {
       end = leap.last() else continue
       bumps = lead.bumps + leap.count(it => it.bee.motion == :bumping)
       if end.bee.is_standing() or end.bee.is_at_axle() {
-        found.push(Lead { frame: end, route: lead.route + [Hop { heading, ticks }], bumps })
+        found.push(Lead { frame: end, route: lead.route + [Jump { heading, ticks }], bumps })
       }
     }
   }
