@@ -1,7 +1,7 @@
 // The buttons that the player holds, whether by keys or by fingers.
+import ./game
 import ./rules/bee { Controls }
 import ./rules/pad { Button, Pad }
-import ./rules/run { Run }
 
 var held = Pad()
 
@@ -16,5 +16,6 @@ pub fn release(source: Str) { @held.release(source) }
 
 pub fn release_all() { @held = Pad() }
 
-// The controls for that run's next tick.
-pub fn take_controls(played: Run) -> Controls { @held.take_controls(played.level, played.now()) }
+// The controls for the game's next tick. The run isn't a parameter, since the page would then take
+// a snapshot of it at every tick, which is slow for a long one.
+pub fn take_controls() -> Controls { @held.take_controls(game.current.level, game.current.now()) }

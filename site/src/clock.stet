@@ -1,5 +1,6 @@
 // Keeps the game's time. It turns the screen's frames into ticks of the run, stops for a pause, and
 // opens the replay once the run is over.
+import ./buttons
 import ./game
 import ./lens
 import ./rules/flight { tick_seconds }
@@ -24,7 +25,7 @@ pub fn play_for(seconds: F64) {
   @spare += seconds / tick_seconds
   while @spare >= 1.0 and not game.current.is_over() {
     @spare -= 1.0
-    game.advance()
+    game.advance(buttons.take_controls())
   }
 
   lens.follow(Scene { run: game.current, time: @time }.bee(:drum), seconds)

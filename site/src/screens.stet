@@ -18,7 +18,7 @@ pub var showing = Screen.menu
 
 live is_showing_link = @showing is :replay(:watched(rival)) and rival.whose == :friend
 
-pub fn show(next: Screen) {
+pub fn show(take next: Screen) {
   @showing = next
 
   // A key that's let go on another screen may never be reported.
@@ -28,7 +28,7 @@ pub fn show(next: Screen) {
   if not @is_showing_link and not router.fragment().is_empty() { router.replace("/") }
 }
 
-pub fn watch(whose: Whose, run: Run) { show(:replay(:watched(Rival { whose, run }))) }
+pub fn watch(whose: Whose, take run: Run) { show(:replay(:watched(Rival { whose, run }))) }
 
 task open_links {
   restart on router.fragment()

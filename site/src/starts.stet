@@ -51,7 +51,7 @@ fn start_at_wall() {
   set_off(Camera.whole_drum(game.current.level.wall))
 }
 
-fn start_partway(take so_far: Run, is_borrowed: Bool) {
+fn start_partway(so_far: Run, is_borrowed: Bool) {
   game.begin(so_far, is_borrowed)
 
   // She may be in the middle of a leap, so there's no time for the camera to glide in.
